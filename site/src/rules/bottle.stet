@@ -4,17 +4,17 @@ import ./setup { Strokes, Water }
 
 // Volumes are in microliters.
 pub const capacity = 2_000_000
-const air_per_stroke = 150_000
+const air_per_stroke = 200_000
 
 // Pressures are in pascals.
 const atmosphere = 101_325
-pub const valve_pressure = 700_000
+pub const valve_pressure = 800_000
 
 // A hose connector with a bore of 9 mm, in square millimeters.
 const nozzle_area = 64
 
 // The weight of the empty rocket with its thermometer and parachute, in kilograms.
-const dry_mass = 0.16
+const dry_mass = 0.12
 
 pub type Volume = Int where 0 <= it <= 1_600_000
 

@@ -3,11 +3,11 @@ fn run_out(take bottle: Bottle) -> Bottle {
   bottle
 }
 
-test "ten strokes into a liter of air add an atmosphere and a half" {
-  expect Bottle.pumped(1000, 10) == Bottle { water: 1_000_000, pressure: 151_987 }
+test "ten strokes into a liter of air add two atmospheres" {
+  expect Bottle.pumped(1000, 10) == Bottle { water: 1_000_000, pressure: 202_650 }
 }
 
-test "the safety valve holds the pressure at 7 bar" { expect Bottle.pumped(1600, 40).bar() == 7.0 }
+test "the safety valve holds the pressure at 8 bar" { expect Bottle.pumped(1600, 40).bar() == 8.0 }
 
 test "4 bar behind a 64 square millimeter jet gives 51.2 newtons" {
   expect Bottle { water: 1, pressure: 400_000 }.newtons() == 51.2

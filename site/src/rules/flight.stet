@@ -1,0 +1,90 @@
+// A whole flight, worked out in advance from the launch to the landing.
+import ./bottle { Bottle }
+import ./motion { Body, Surroundings }
+import ./setup { Setup }
+import ./weather { Day }
+
+// The water is gone in a moment, so it needs finer steps than the rest of the flight.
+const thrust_step_ms = 2
+const coast_step_ms = 20
+
+const unfolding_ms = 500.0
+
+// The rocket at one moment, this many milliseconds after the launch.
+pub data Sample { ms: Int, body: Body, bottle: Bottle }
+
+pub fn Sample.height(self) -> F64 { @body.position.y }
+
+pub fn Sample.seconds(self) -> F64 { F64(@ms) / 1000.0 }
+
+pub type Flight { pub readonly setup: Setup, pub readonly samples: List<Sample> }
+  // A flight ends on the ground, after its water or its pressure has run out.
+  claim @samples.last() is some(last) and last.height() == 0.0 and last.bottle.is_spent()
+  // Thrust that has ended never starts again.
+  claim has_no_second_burn(@samples)
+
+spec fn has_no_second_burn(samples: [Sample]) -> Bool {
+  every later in 0..samples.size {
+    every earlier in 0..later {
+      if samples[earlier].bottle.thrust() == 0 { samples[later].bottle.thrust() == 0 }
+    }
+  }
+}
+
+pub fn fly(setup: Setup, day: Day) -> Flight {
+  claim result.setup == setup
+
+  var now = on_stand(setup)
+  var samples: List<Sample> = [now]
+  while not (now.bottle.is_spent() and now.body.is_on_ground()) {
+    invariant samples.last() is some(last) and identical(last, now)
+    invariant has_no_second_burn(samples)
+
+    now = step(now, setup, day)
+    samples.push(now)
+  }
+
+  Flight { setup, samples }
+}
+
+pub fn on_stand(setup: Setup) -> Sample {
+  body = Body { lean: F64(setup.tilt).to_radians() }
+  Sample { ms: 0, body, bottle: Bottle.pumped(setup.water, setup.strokes) }
+}
+
+fn step(now: Sample, setup: Setup, day: Day) -> Sample {
+  // The rocket is pushed exactly while the bottle has both water and pressure.
+  claim before motion.moved(_, thrust, _, _) {
+    (thrust != 0) == (now.bottle.water > 0 and now.bottle.pressure > 0)
+  }
+
+  // Coasting steps end on round times, so that one of them falls exactly on the timer.
+  ms = if now.bottle.is_spent() { coast_step_ms - now.ms % coast_step_ms } else { thrust_step_ms }
+  around = Surroundings {
+    kilograms: now.bottle.kilograms(),
+    wind: day.wind_at(now.height()),
+    canopy: canopy(setup, now.ms),
+  }
+
+  body = motion.moved(now.body, now.bottle.thrust(), around, F64(ms) / 1000.0)
+  Sample { ms: now.ms + ms, body, bottle: now.bottle.drained(u8(ms)) }
+}
+
+// How far the parachute has opened, from 0 to 1.
+pub fn canopy(setup: Setup, ms: Int) -> F64 {
+  (F64(ms - setup.timer_ms()) / unfolding_ms).clamp(0.0, 1.0)
+}
+
+pub fn Flight.landing(self) -> read Sample { @samples[@samples.size - 1] }
+
+pub fn Flight.peak(self) -> Sample { @samples.max_by(sample => sample.height()) else @landing() }
+
+// The first moment at which there's no thrust.
+pub fn Flight.burnout(self) -> Sample {
+  @samples.first_where(sample => sample.bottle.is_spent()) else @landing()
+}
+
+// The latest sample at or before this time.
+pub fn Flight.at(self, ms: Int) -> read Sample {
+  @samples[max(@samples.partition_point(sample => sample.ms <= ms) - 1, 0)]
+}

@@ -1,0 +1,69 @@
+fn upright(water: setup.Water, strokes: setup.Strokes, timer: setup.Timer = 70) -> Flight {
+  fly(Setup { water, strokes, tilt: 0, timer }, :monday)
+}
+
+// The textbook equations of an upright flight in still air, in SI units and in much finer steps.
+fn textbook_peak(milliliters: Int, strokes: Int) -> F64 {
+  dt = 0.0002
+  first_air = 0.002 - F64(milliliters) / 1e6
+  first_pressure = 101_325.0 + min(101_325.0 * F64(strokes) * 0.0002 / first_air, 800_000.0)
+  var air = first_air, speed = 0.0, height = 0.0
+  loop {
+    pressure = first_pressure * (first_air / air).pow(1.4) - 101_325.0
+    jet = if air < 0.002 and pressure > 0.0 { (pressure / 500.0).sqrt() } else { 0.0 }
+    force = 1000.0 * 64e-6 * jet * jet - 0.00085 * speed * speed
+    speed += (force / (0.12 + (0.002 - air) * 1000.0) - 9.81) * dt
+    if speed <= 0.0 { return height }
+    height += speed * dt
+    air += 64e-6 * jet * dt
+  }
+}
+
+test "an upright flight peaks within 3% of the textbook's answer" {
+  water = each(200, 600, 1000)
+  strokes = each(12, 25, 40)
+  expected = textbook_peak(water, strokes)
+  expect upright(water, strokes).peak().height().is_near(expected, expected * 0.03)
+}
+
+test "too little water and too much both fly lower than a balance" {
+  balanced = upright(800, 15).peak().height()
+  expect upright(200, 15).peak().height() < balanced / 2.0
+  expect upright(1500, 15).peak().height() < balanced / 2.0
+}
+
+test "an empty bottle stays on the stand" { expect upright(0, 40).samples.size == 1 }
+
+test "a bottle that's too heavy to lift drains on the stand until its pressure is gone" {
+  flight = upright(1000, 2)
+  expect flight.peak().height() == 0.0
+  expect flight.burnout().bottle.pressure == 0 and flight.burnout().bottle.water > 700_000
+}
+
+test "the parachute settles to the speed at which its drag equals the weight" {
+  flight = upright(1000, 30, timer: 40)
+  expected = (0.12 * 9.81 / 0.05085).sqrt()
+  expect flight.at(9000).body.velocity.y.is_near(-expected, 0.1)
+}
+
+test "the breeze carries the parachute, and a tilt into it brings the rocket back" {
+  straight = Setup { water: 800, strokes: 20, tilt: 0, timer: 32 }
+  expect fly(straight, :tuesday).landing().body.position.x > 30.0
+  expect fly(straight, :wednesday).landing().body.position.x < -10.0
+  expect fly(Setup { ..straight, tilt: -15 }, :tuesday).landing().body.position.x.abs() < 15.0
+}
+
+test "every flight lands within 40 seconds, and stays between 0 and 95 m" (
+  choice: Setup,
+  day: Day,
+) {
+  flight = fly(choice, day)
+  expect flight.landing().ms < 40_000
+  expect flight.samples.all(sample => 0.0 <= sample.height() < 95.0)
+}
+
+test "a moment of the flight is its latest sample so far" {
+  flight = upright(800, 20)
+  expect flight.at(-5).ms == 0 and flight.at(2019).ms == 2000 and flight.at(2020).ms == 2020
+  expect flight.at(99_000) == flight.landing()
+}

@@ -1,0 +1,47 @@
+// How thrust, gravity and the air move the rocket over one short step of time.
+import ./vector { Vector }
+
+const gravity = 9.81
+
+// The stand's rail holds the rocket's direction until it's this far away, in meters.
+const rail_length = 1.0
+
+// Drag is these many newtons times the square of the speed through the air.
+const bottle_drag = 0.00085
+const parachute_drag = 0.05
+
+// The lean is the way that the nose points, in radians to the right of upright.
+pub data Body { position: Vector = Vector {}, velocity: Vector = Vector {}, lean: F64 }
+
+// The canopy goes from 0 while the parachute is packed to 1 when it's fully open.
+pub data Surroundings { kilograms: F64, wind: F64, canopy: F64 }
+
+pub fn Body.is_on_ground(self) -> Bool { @position.y == 0.0 }
+
+// The thrust is in micronewtons.
+pub fn moved(body: Body, thrust: Int, around: Surroundings, seconds: F64) -> Body {
+  nose = Vector.leaning(body.lean)
+  push = F64(thrust) / 1e6 / around.kilograms
+  is_on_rail = body.position.length() < rail_length
+  velocity = if is_on_rail {
+    body.velocity + nose * ((push - gravity * nose.y) * seconds)
+  } else {
+    dragged(body.velocity + (nose * push - Vector { y: gravity }) * seconds, around, seconds)
+  }
+
+  position = body.position + (body.velocity + velocity) * (seconds / 2.0)
+  if position.y <= 0.0 {
+    return Body { position: Vector { x: body.position.x }, lean: body.lean }
+  }
+
+  // Off the rail, the fins keep the nose pointing the way that the rocket is going.
+  Body { position, velocity, lean: if is_on_rail { body.lean } else { velocity.lean() } }
+}
+
+// This form is exact for drag alone, so it stays steady when the parachute opens at speed.
+fn dragged(velocity: Vector, around: Surroundings, seconds: F64) -> Vector {
+  wind = Vector { x: around.wind }
+  through_air = velocity - wind
+  drag = (bottle_drag + parachute_drag * around.canopy) / around.kilograms
+  wind + through_air / (1.0 + drag * through_air.length() * seconds)
+}

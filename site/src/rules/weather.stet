@@ -1,0 +1,46 @@
+// The five days of the club's week, and the air above the field on each of them.
+
+// The allowance is in pump strokes, and the top is the highest wanted reading, in meters.
+pub table Day | label: Str  | title: Str     | top: Int | allowance: Int {
+  monday      | "Monday"    | "Sunshine"     | 40       | 100
+  tuesday     | "Tuesday"   | "Gray breeze"  | 50       | 130
+  wednesday   | "Wednesday" | "Frosty dawn"  | 60       | 150
+  thursday    | "Thursday"  | "Sea breeze"   | 70       | 190
+  friday      | "Friday"    | "Storm coming" | 80       | 230
+}
+
+// The club wants a reading at every multiple of this many meters.
+pub const spacing = 10
+
+pub fn Day.wanted_heights(self) -> List<Int> {
+  List.filled_by(@top / spacing, i => (i + 1) * spacing)
+}
+
+// In degrees Celsius, at the ground and then at every 10 meters.
+table temperatures(day: Day) -> [F64; 9] {
+  :monday    => [26.0, 23.4, 22.5, 22.0, 21.7, 21.5, 21.4, 21.3, 21.2]
+  :tuesday   => [14.3, 14.2, 14.1, 14.0, 13.9, 13.8, 13.7, 13.6, 13.5]
+  :wednesday => [-3.0, -2.1, -1.4, 0.6, 2.9, 3.6, 3.5, 3.4, 3.3]
+  :thursday  => [18.6, 17.8, 17.5, 17.4, 18.9, 21.6, 22.1, 22.0, 21.9]
+  :friday    => [13.5, 13.0, 12.8, 12.7, 12.9, 13.6, 15.9, 18.2, 18.6]
+}
+
+// In meters a second toward the right, at the same heights.
+table winds(day: Day) -> [F64; 9] {
+  :monday    => [0.6, 1.0, 1.3, 1.5, 1.6, 1.7, 1.7, 1.8, 1.8]
+  :tuesday   => [2.4, 3.4, 3.9, 4.2, 4.4, 4.5, 4.6, 4.7, 4.7]
+  :wednesday => [0.0, -0.2, -0.6, -2.5, -5.5, -7.0, -7.2, -7.0, -6.8]
+  :thursday  => [-3.2, -4.6, -4.8, -3.8, -0.8, 2.6, 4.2, 4.6, 4.7]
+  :friday    => [3.6, 5.0, 5.6, 5.8, 5.6, 4.6, 2.4, -0.6, -2.2]
+}
+
+pub fn Day.temperature_at(self, height: F64) -> F64 { value_at(temperatures(self), height) }
+
+pub fn Day.wind_at(self, height: F64) -> F64 { value_at(winds(self), height) }
+
+// Above the last level, the air is the same as at that level.
+fn value_at(levels: [F64; 9], height: F64) -> F64 {
+  position = (height / F64(spacing)).clamp(0.0, 8.0)
+  below = position.to_int_clamped(0, 7)
+  levels[below] + (levels[below + 1] - levels[below]) * (position - F64(below))
+}

@@ -1,0 +1,13 @@
+expect Day.monday.wanted_heights() == [10, 20, 30, 40]
+expect Day.friday.wanted_heights() == [10, 20, 30, 40, 50, 60, 70, 80]
+
+test "the air changes evenly between two levels" {
+  expect Day.monday.temperature_at(10.0) == 23.4
+  expect Day.monday.temperature_at(2.5).is_near(25.35, 1e-9)
+  expect Day.thursday.wind_at(45.0).is_near(0.9, 1e-9)
+}
+
+test "the air stays the same above the last level" {
+  expect Day.friday.wind_at(80.0).is_near(-2.2, 1e-9)
+  expect Day.friday.wind_at(500.0).is_near(-2.2, 1e-9)
+}
