@@ -1,0 +1,89 @@
+// One day's work: the flights so far, the readings that they brought back and the strokes left.
+import ./flight { Flight }
+import ./logger { Reading }
+import ./setup { Setup }
+import ./weather { Day }
+
+// The fence is this many meters from the stand, on each side.
+pub const fence = 25.0
+
+pub fn lands_inside(flown: Flight) -> Bool {
+  claim result == (-25.0 <= flown.landing().body.position.x <= 25.0)
+
+  flown.landing().body.position.x.abs() <= fence
+}
+
+// A flight, every reading that it took, and those of them that went into the notebook.
+pub data Attempt { flight: Flight, taken: List<Reading>, kept: List<Reading> }
+
+pub type Survey {
+  pub readonly day: Day,
+  pub readonly strokes_left: Int,
+  pub readonly attempts: List<Attempt>,
+}
+  // The allowance never goes negative, and every stroke is either left or was spent on a flight.
+  claim @strokes_left >= 0
+  claim @strokes_left + @attempts.sum(attempt => attempt.flight.setup.strokes) == @day.allowance
+  // A reading is kept only for a height that was reached, on a flight that landed inside the fence.
+  claim every attempt in @attempts {
+    every reading in attempt.kept {
+      logger.reaches(attempt.flight, reading.height) and lands_inside(attempt.flight)
+    }
+  }
+
+pub fn Survey.new(day: Day) -> Survey {
+  claim result.day == day and result.attempts.is_empty()
+
+  Survey { day, strokes_left: day.allowance, attempts: [] }
+}
+
+// The survey that these launches lead to. Any that it would have refused are left out.
+pub fn Survey.after(day: Day, launches: [Setup]) -> Survey {
+  var survey = Survey(day)
+  for setup in launches { _ = survey.launch(setup) }
+  survey
+}
+
+// Returns false if there aren't enough strokes left, or if there's nothing left to measure.
+pub fn Survey.launch(edit self, setup: Setup) -> Bool {
+  claim result == (setup.strokes <= old @strokes_left and not old @is_complete())
+  claim if not result { identical(self, old self) }
+  claim if result { @strokes_left == old @strokes_left - setup.strokes }
+
+  // Earlier flights and their readings are never lost.
+  claim if result {
+    identical(@attempts[..@attempts.size - 1], old @attempts[..])
+  }
+
+  // Every reading that comes back inside the fence is in the notebook afterward.
+  claim if result and @attempts.last() is some(latest) and lands_inside(latest.flight) {
+    every reading in latest.taken { @has_reading(reading.height) }
+  }
+
+  if setup.strokes > @strokes_left or @is_complete() { return false }
+  flown = flight.fly(setup, @day)
+  taken = logger.readings(flown, @day)
+  kept = taken.filter(reading => lands_inside(flown) and not @has_reading(reading.height))
+  @strokes_left -= setup.strokes
+  @attempts.push(Attempt { flight: flown, taken, kept })
+  true
+}
+
+pub fn Survey.has_reading(self, height: Int) -> Bool {
+  @attempts.any(attempt => attempt.kept.any(reading => reading.height == height))
+}
+
+// The notebook, from the lowest reading up.
+pub fn Survey.readings(self) -> List<Reading> {
+  claim every reading in result { @has_reading(reading.height) }
+
+  @attempts.flat_map(attempt => attempt.kept).sorted_by(reading => reading.height)
+}
+
+pub fn Survey.missing_heights(self) -> List<Int> {
+  @day.wanted_heights().filter(height => not @has_reading(height))
+}
+
+pub fn Survey.is_complete(self) -> Bool { @missing_heights().is_empty() }
+
+pub fn Survey.strokes_used(self) -> Int { @day.allowance - @strokes_left }

@@ -1,0 +1,42 @@
+const high = Setup { water: 800, strokes: 20, tilt: 0, timer: 32 }
+const low = Setup { water: 600, strokes: 13, tilt: 0, timer: 25 }
+
+fn heights(survey: Survey) -> List<Int> { survey.readings().map(it => it.height) }
+
+test "two flights fill in Monday" {
+  var survey = Survey(:monday)
+  expect survey.launch(high)
+  expect heights(survey) == [30, 40] and survey.missing_heights() == [10, 20]
+  expect survey.launch(low)
+  expect heights(survey) == [10, 20, 30, 40] and survey.is_complete()
+  expect survey.strokes_used() == 33
+  expect not survey.launch(low)
+}
+
+test "a flight over either fence costs its strokes and keeps nothing" {
+  survey = Survey.after(:monday, [Setup { ..high, tilt: each(-25, 20) }])
+  expect not survey.attempts[0].taken.is_empty()
+  expect heights(survey).is_empty() and survey.strokes_used() == 20
+}
+
+test "a height that's read twice is kept once" {
+  survey = Survey.after(:monday, [high, high])
+  expect heights(survey) == [30, 40] and survey.attempts[1].kept.is_empty()
+}
+
+test "the last stroke can be spent, but not one more" {
+  dud = Setup { ..high, water: 0, strokes: 1 }
+  var survey = Survey.after(:monday, List.filled(Day.monday.allowance - 1, dud))
+  expect not survey.launch(Setup { ..dud, strokes: 2 })
+  expect survey.launch(dud) and survey.strokes_left == 0
+  expect not survey.launch(dud)
+}
+
+test "the notebook has each height at most once, with that day's temperature" (
+  day: Day,
+  launches: List<Setup>,
+) {
+  survey = Survey.after(day, launches)
+  expect (heights(survey) + survey.missing_heights()).sorted() == day.wanted_heights()
+  expect survey.readings().all(it => it.celsius == day.temperature_at(F64(it.height)))
+}
