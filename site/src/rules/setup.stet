@@ -1,4 +1,5 @@
 // The choices that the player makes before a launch.
+import json { Json }
 
 pub const max_water = 1600
 pub const max_strokes = 40
@@ -18,5 +19,6 @@ pub type Tilt = Int where -max_tilt <= it <= max_tilt
 pub type Timer = Int where min_timer <= it <= max_timer
 
 pub data Setup { water: Water, strokes: Strokes, tilt: Tilt, timer: Timer }
+pub Setup is Json
 
 pub fn Setup.timer_ms(self) -> Int { @timer * 100 }

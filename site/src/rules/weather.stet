@@ -1,12 +1,13 @@
 // The five days of the club's week, and the air above the field on each of them.
 
-// The allowance is in pump strokes, and the top is the highest wanted reading, in meters.
-pub table Day | label: Str  | title: Str     | top: Int | allowance: Int {
-  monday      | "Monday"    | "Sunshine"     | 40       | 100
-  tuesday     | "Tuesday"   | "Gray breeze"  | 50       | 130
-  wednesday   | "Wednesday" | "Frosty dawn"  | 60       | 150
-  thursday    | "Thursday"  | "Sea breeze"   | 70       | 190
-  friday      | "Friday"    | "Storm coming" | 80       | 230
+// The top is the highest wanted reading, in meters. The allowance is in pump strokes, and so is
+// the par, which is the most that a survey can use and still earn three stars.
+pub table Day | label: Str  | title: Str     | top: Int | allowance: Int | par: Int {
+  monday      | "Monday"    | "Sunshine"     | 40       | 100            | 45
+  tuesday     | "Tuesday"   | "Gray breeze"  | 50       | 130            | 60
+  wednesday   | "Wednesday" | "Frosty dawn"  | 60       | 150            | 75
+  thursday    | "Thursday"  | "Sea breeze"   | 70       | 190            | 100
+  friday      | "Friday"    | "Storm coming" | 80       | 230            | 125
 }
 
 // The club wants a reading at every multiple of this many meters.
@@ -31,7 +32,7 @@ table winds(day: Day) -> [F64; 9] {
   :tuesday   => [2.4, 3.4, 3.9, 4.2, 4.4, 4.5, 4.6, 4.7, 4.7]
   :wednesday => [0.0, -0.2, -0.6, -2.5, -5.5, -7.0, -7.2, -7.0, -6.8]
   :thursday  => [-3.2, -4.6, -4.8, -3.8, -0.8, 2.6, 4.2, 4.6, 4.7]
-  :friday    => [3.6, 5.0, 5.6, 5.8, 5.6, 4.6, 2.4, -0.6, -2.2]
+  :friday    => [4.0, 5.4, 5.8, 5.6, 4.8, 3.0, 0.2, -3.0, -4.4]
 }
 
 pub fn Day.temperature_at(self, height: F64) -> F64 { value_at(temperatures(self), height) }

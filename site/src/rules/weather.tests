@@ -8,6 +8,6 @@ test "the air changes evenly between two levels" {
 }
 
 test "the air stays the same above the last level" {
-  expect Day.friday.wind_at(80.0).is_near(-2.2, 1e-9)
-  expect Day.friday.wind_at(500.0).is_near(-2.2, 1e-9)
+  expect Day.friday.wind_at(80.0).is_near(-4.4, 1e-9)
+  expect Day.friday.wind_at(500.0).is_near(-4.4, 1e-9)
 }

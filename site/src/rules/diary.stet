@@ -1,0 +1,41 @@
+// What's saved between visits. It holds only the launches, and each day's survey is flown again
+// from those, so that no saved text can hold a reading or an allowance that breaks the rules.
+import json { Json }
+import ./setup { Setup }
+import ./survey { Survey }
+import ./weather { Day }
+
+// The best is the fewest strokes that have ever completed the day.
+pub data Entry { launches: List<Setup> = [], best: Int? = none }
+pub Entry is Json
+
+// Each entry is under its day's name.
+pub data Diary { entries: Map<Text, Entry> = Map() }
+pub Diary is Json
+
+pub fn Diary.entry(self, day: Day) -> Entry { @entries.get(day.name) else Entry {} }
+
+// Returns the day's survey with this launch in it, or none if the launch is refused.
+pub fn Diary.launch(edit self, day: Day, setup: Setup) -> Survey? {
+  var after = Survey.after(day, @entry(day).launches)
+  if not after.launch(setup) { return none }
+  edit entry = @entries.get_or_insert(day.name, Entry {})
+  entry.launches.push(setup)
+  if after.is_complete() {
+    used = after.strokes_used()
+    entry.best = min(used, entry.best else used)
+  }
+
+  after
+}
+
+// The day gets its whole allowance back, and loses its readings. Its best result stays.
+pub fn Diary.start_over(edit self, day: Day) {
+  if edit @entries.get(day.name) is some(entry) { entry.launches.clear() }
+}
+
+// Two stars are for strokes up to halfway from the par to the whole allowance.
+pub fn stars(day: Day, strokes_used: Int) -> Int {
+  if strokes_used <= day.par { return 3 }
+  if strokes_used <= (day.par + day.allowance) / 2 { 2 } else { 1 }
+}

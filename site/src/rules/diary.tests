@@ -1,0 +1,54 @@
+// Launches that complete each day, as water, strokes, tilt and timer.
+pub fn solution(day: Day) -> List<Setup> {
+  match day {
+    :monday => [choose(800, 20, 0, 32), choose(600, 13, 0, 25)]
+    :tuesday => [choose(600, 12, 0, 20), choose(1100, 23, -9, 44)]
+    :wednesday => [choose(600, 17, -6, 34), choose(1100, 27, 6, 48)]
+    :thursday => [choose(600, 9, -18, 20), choose(1000, 19, 6, 40), choose(1100, 30, 0, 48)]
+    :friday => [choose(600, 12, 0, 22), choose(1000, 25, -15, 44), choose(1100, 36, -9, 48)]
+  }
+}
+
+fn choose(
+  water: setup.Water,
+  strokes: setup.Strokes,
+  tilt: setup.Tilt,
+  timer: setup.Timer,
+) -> Setup {
+  Setup { water, strokes, tilt, timer }
+}
+
+fn play(edit diary: Diary, day: Day, launches: [Setup]) {
+  for launch in launches { expect diary.launch(day, launch) is not none }
+}
+
+test "every day can be completed for three stars" {
+  day = each(Day.all)
+  done = Survey.after(day, solution(day))
+  expect done.is_complete() and stars(day, done.strokes_used()) == 3
+}
+
+test "the best result outlasts a fresh start and a worse one, and a better one replaces it" {
+  var diary = Diary {}
+  play(edit diary, :monday, [choose(0, 5, 0, 30)])
+  expect diary.entry(:monday).best is none
+  play(edit diary, :monday, solution(:monday))
+  diary.start_over(:monday)
+  expect diary.entry(:monday) == Entry { best: 38 }
+  play(edit diary, :monday, [choose(0, 9, 0, 30)] + solution(:monday))
+  expect diary.entry(:monday).best == 38
+  diary.start_over(:monday)
+  play(edit diary, :monday, solution(:monday))
+  expect diary.entry(:monday).best == 33
+  expect diary.entry(:tuesday) == Entry {}
+}
+
+test "a launch that's refused isn't written down" {
+  var diary = Diary {}
+  dud = choose(0, 40, 0, 30)
+  play(edit diary, :monday, [dud, dud])
+  expect diary.launch(:monday, dud) is none
+  expect diary.entry(:monday).launches == [dud, dud]
+}
+
+expect [45, 46, 72, 73, 100].map(used => stars(:monday, used)) == [3, 2, 2, 1, 1]
