@@ -34,4 +34,4 @@ canvas { display: block; width: 100%; height: 100%; min-height: 0 }
   box-shadow: 0 1px 2px #1f314822, 0 4px 14px #1f314810;
 }
 
-.board { display: grid; grid-template-rows: 500px; gap: 12px }
+.board { display: grid; grid-template: 500px / 300px 1fr; gap: 12px }

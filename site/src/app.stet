@@ -2,6 +2,7 @@ import widgets/tabs
 import ./club
 import ./paint/field
 import ./rules/weather { Day }
+import ./views/controls { Controls }
 import ./views/picture { Picture }
 
 view Page() {
@@ -11,6 +12,7 @@ view Page() {
       <Week/>
     </header>
     <tabs.Panel id="week" class="board">
+      <Controls/>
       <Field/>
     </tabs.Panel>
   </main>

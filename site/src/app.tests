@@ -1,4 +1,5 @@
 import test_tabs { css, open_tab, wait }
+import ./helpers { allowance, fly, set_up }
 
 with test_tabs
 
@@ -10,4 +11,36 @@ test "each day has its own sky" {
   wait(100ms)
   stormy = tab.color_at(css(".field canvas"), 100, 200)
   expect sunny.b > 230 and stormy.b < 180 and stormy.a == 255
+}
+
+test "the sliders say what they're set to" {
+  tab = open_tab("/")
+  set_up(tab, 1000, 10, -12, 35)
+  expect tab.texts(css(".slider b")) == ["1000 mL", "10 · 2.0 bar", "12° left", "3.5 s"]
+  set_up(tab, 1500, 25, 0, 10)
+  expect tab.texts(css(".slider b")) == ["1500 mL", "25 · 8.0 bar (valve open)", "upright", "1.0 s"]
+}
+
+test "a launch can't take more strokes than are left" {
+  tab = open_tab("/")
+  fly(tab, 0, 40, 0, 30)
+  fly(tab, 0, 40, 0, 30)
+  expect allowance(tab) == "20 of 100 strokes left"
+  set_up(tab, 0, 21, 0, 30)
+  expect tab.is_disabled("Only 20 strokes left")
+  tab.press_in("Water", "enter")
+  expect allowance(tab) == "20 of 100 strokes left"
+  fly(tab, 0, 20, 0, 30)
+  expect allowance(tab) == "0 of 100 strokes left" and tab.is_disabled("No strokes left")
+}
+
+test "each day has its own allowance, and a reload comes back to the latest launch" {
+  tab = open_tab("/")
+  fly(tab, 400, 12, 0, 20)
+  tab.click("Tuesday")
+  fly(tab, 700, 17, -8, 30)
+  tab.reload()
+  expect allowance(tab) == "113 of 130 strokes left" and tab.value("Tilt") == "-8"
+  tab.click("Monday")
+  expect allowance(tab) == "88 of 100 strokes left" and tab.value("Water") == "400"
 }

@@ -9,16 +9,19 @@ import ./weather { Day }
 pub data Entry { launches: List<Setup> = [], best: Int? = none }
 pub Entry is Json
 
-// Each entry is under its day's name.
-pub data Diary { entries: Map<Text, Entry> = Map() }
+// Each entry is under its day's name. The next visit opens on the day of the latest launch.
+pub data Diary { entries: Map<Text, Entry> = Map(), latest_day: Day = :monday }
 pub Diary is Json
 
 pub fn Diary.entry(self, day: Day) -> Entry { @entries.get(day.name) else Entry {} }
 
-// Returns the day's survey with this launch in it, or none if the launch is refused.
-pub fn Diary.launch(edit self, day: Day, setup: Setup) -> Survey? {
-  var after = Survey.after(day, @entry(day).launches)
-  if not after.launch(setup) { return none }
+pub fn Diary.survey(self, day: Day) -> Survey { Survey.after(day, @entry(day).launches) }
+
+// Returns false if the day's survey refuses the launch.
+pub fn Diary.launch(edit self, day: Day, setup: Setup) -> Bool {
+  var after = @survey(day)
+  if not after.launch(setup) { return false }
+  @latest_day = day
   edit entry = @entries.get_or_insert(day.name, Entry {})
   entry.launches.push(setup)
   if after.is_complete() {
@@ -26,7 +29,7 @@ pub fn Diary.launch(edit self, day: Day, setup: Setup) -> Survey? {
     entry.best = min(used, entry.best else used)
   }
 
-  after
+  true
 }
 
 // The day gets its whole allowance back, and loses its readings. Its best result stays.

@@ -19,7 +19,7 @@ fn choose(
 }
 
 fn play(edit diary: Diary, day: Day, launches: [Setup]) {
-  for launch in launches { expect diary.launch(day, launch) is not none }
+  for launch in launches { expect diary.launch(day, launch) }
 }
 
 test "every day can be completed for three stars" {
@@ -47,7 +47,7 @@ test "a launch that's refused isn't written down" {
   var diary = Diary {}
   dud = choose(0, 40, 0, 30)
   play(edit diary, :monday, [dud, dud])
-  expect diary.launch(:monday, dud) is none
+  expect not diary.launch(:monday, dud)
   expect diary.entry(:monday).launches == [dud, dud]
 }
 

@@ -1,4 +1,5 @@
 // The five days of the club's week, and the air above the field on each of them.
+import json { Json }
 
 // The top is the highest wanted reading, in meters. The allowance is in pump strokes, and so is
 // the par, which is the most that a survey can use and still earn three stars.
@@ -9,6 +10,8 @@ pub table Day | label: Str  | title: Str     | top: Int | allowance: Int | par: 
   thursday    | "Thursday"  | "Sea breeze"   | 70       | 190            | 100
   friday      | "Friday"    | "Storm coming" | 80       | 230            | 125
 }
+
+pub Day is Json
 
 // The club wants a reading at every multiple of this many meters.
 pub const spacing = 10

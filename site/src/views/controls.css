@@ -1,0 +1,25 @@
+.controls { display: flex; flex-direction: column; gap: 12px; padding: 14px 16px 16px }
+
+.sliders { display: grid; flex: 1; gap: 8px 16px; align-content: space-around }
+
+.slider {
+  display: grid;
+  grid-template-columns: auto 1fr;
+  gap: 2px 8px;
+
+  span { display: flex; align-items: center; gap: 6px; font-weight: 500 }
+  b { text-align: right; font-variant-numeric: tabular-nums; color: var(--primary-text) }
+  input { grid-column: 1 / -1; width: 100%; margin: 0 }
+}
+
+.allowance p { margin: 0 0 4px }
+.allowance b { font-size: 1.3rem }
+
+.bar { display: flex; height: 10px; overflow: hidden; border-radius: 5px; background: #e6e9ee }
+.bar div { transition: width 0.25s }
+.spare { background: var(--primary) }
+.cost { background: repeating-linear-gradient(120deg, #e5532e 0 4px, #ffb59c 4px 7px) }
+
+.launch { width: 100%; min-height: 48px; font-size: 1.15rem; font-weight: 700 }
+.launch.primary:enabled { background: #d9431f; border-color: #d9431f; box-shadow: 0 3px 0 #9e2d12 }
+.launch.primary:enabled:hover { background: #c73a18 }

@@ -1,0 +1,105 @@
+// The sliders that set up a launch, and the button that makes it.
+import icons { Icon }
+import ../club
+import ../rules/bottle { Bottle }
+import ../rules/setup { Setup }
+import ../words
+
+pub view Controls() {
+  <form class="controls panel" on.submit={club.launch()}>
+    <Sliders next={club.next}/>
+    <Allowance/>
+    <LaunchButton/>
+  </form>
+}
+
+view Sliders(next: Setup) {
+  pumped = Bottle.pumped(next.water, next.strokes)
+  valve = if pumped.pressure == bottle.valve_pressure { " (valve open)" } else { "" }
+
+  <div class="sliders">
+    <Slider
+      name="Water"
+      icon={icons.droplet}
+      shown="{next.water} mL"
+      min="0"
+      max={setup.max_water}
+      step="50"
+      amount={next.water}
+      on.slide={club.adjust(Setup { ..club.next, water: value })}
+    />
+    <Slider
+      name="Pump strokes"
+      icon={icons.gauge}
+      shown="{next.strokes} · {pumped.bar().to_fixed(1)} bar{valve}"
+      min="1"
+      max={setup.max_strokes}
+      amount={next.strokes}
+      on.slide={club.adjust(Setup { ..club.next, strokes: value })}
+    />
+    <Slider
+      name="Tilt"
+      icon={icons.triangle_right}
+      shown={words.tilt(next.tilt)}
+      min={-setup.max_tilt}
+      max={setup.max_tilt}
+      amount={next.tilt}
+      on.slide={club.adjust(Setup { ..club.next, tilt: value })}
+    />
+    <Slider
+      name="Parachute timer"
+      icon={icons.timer}
+      shown={words.seconds(next.timer_ms())}
+      min={setup.min_timer}
+      max={setup.max_timer}
+      amount={next.timer}
+      on.slide={club.adjust(Setup { ..club.next, timer: value })}
+    />
+  </div>
+}
+
+view Slider(name: Str, icon: icons.Drawing, shown: Str, amount: Int, on.slide: Int, ...input) {
+  <label class="slider">
+    <span><Icon name={icon}/>{name}</span>
+    <b>{shown}</b>
+    <input
+      type="range"
+      aria-label={name}
+      aria-valuetext={shown}
+      ...
+      value={amount}
+      on.input={on.slide(value)}
+    />
+  </label>
+}
+
+// The striped end of the bar is what the next launch would cost.
+view Allowance() {
+  left = club.notebook.strokes_left
+  cost = min(club.next.strokes, left)
+  percent = 100.0 / F64(club.day.allowance)
+
+  <div class="allowance">
+    <p><b>{left}</b>" of {club.day.allowance} strokes left"</p>
+    <div class="bar">
+      <div class="spare" style.width="{F64(left - cost) * percent}%"></div>
+      <div class="cost" style.width="{F64(cost) * percent}%"></div>
+    </div>
+  </div>
+}
+
+view LaunchButton() {
+  live refusal = why_not()
+
+  <button class="primary launch" disabled={@refusal is not none}>
+    if @refusal is some(reason) { {reason} } else { <Icon name={icons.rocket}/>"Launch" }
+  </button>
+}
+
+fn why_not() -> Text? {
+  left = club.notebook.strokes_left
+  if club.notebook.is_complete() { return "Every height is read" }
+  if left == 0 { return "No strokes left" }
+  if club.next.strokes > left { return "Only {words.strokes(left)} left" }
+  none
+}

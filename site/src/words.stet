@@ -1,0 +1,15 @@
+// How each kind of figure is written, so that it reads the same everywhere.
+
+pub fn meters(length: F64) -> Text { "{length.to_fixed(1)} m" }
+
+pub fn seconds(ms: Int) -> Text { "{(F64(ms) / 1000.0).to_fixed(1)} s" }
+
+pub fn side(x: F64) -> Str {
+  if x < 0.0 { "left" } else { "right" }
+}
+
+pub fn tilt(degrees: Int) -> Text {
+  if degrees == 0 { "upright" } else { "{degrees.abs()}° {side(F64(degrees))}" }
+}
+
+pub fn strokes(count: Int) -> Text { count.with_noun("stroke", "strokes") }
