@@ -35,3 +35,6 @@ canvas { display: block; width: 100%; height: 100%; min-height: 0 }
 }
 
 .board { display: grid; grid-template: 500px / 300px 1fr; gap: 12px }
+
+.field { position: relative }
+.skip { position: absolute; top: 10px; right: 10px }

@@ -1,3 +1,4 @@
+import icons { Icon }
 import widgets/tabs
 import ./club
 import ./paint/field
@@ -31,7 +32,13 @@ view Week() {
 }
 
 view Field() {
-  live scene = field.Scene { day: club.day, seconds: club.breeze_seconds }
+  live scene = field.Scene {
+    notebook: club.notebook,
+    shown: club.shown,
+    cue: club.cue,
+    pose: club.pose,
+    seconds: club.breeze_seconds,
+  }
 
   <section class="field panel">
     <Picture
@@ -39,5 +46,10 @@ view Field() {
       subject={@scene}
       on.paint={field.paint(value, @scene)}
     />
+    if club.cue is not none {
+      <button class="skip small" on.click={club.end_show()}>
+        <Icon name={icons.fast_forward}/>"Skip to the landing"
+      </button>
+    }
   </section>
 }

@@ -1,4 +1,4 @@
-import test_tabs { css, open_tab, wait }
+import test_tabs { becomes_true, css, open_tab, wait }
 import ./helpers { allowance, fly, set_up }
 
 with test_tabs
@@ -43,4 +43,41 @@ test "each day has its own allowance, and a reload comes back to the latest laun
   expect allowance(tab) == "113 of 130 strokes left" and tab.value("Tilt") == "-8"
   tab.click("Monday")
   expect allowance(tab) == "88 of 100 strokes left" and tab.value("Water") == "400"
+}
+
+test "a flight plays to its end by itself, and a second press in mid-air launches nothing" {
+  tab = open_tab("/")
+  tab.set_frame_rate(5)
+  tab.double_click("Launch")
+  wait(3s)
+  tab.press_in("Water", "enter")
+  expect tab.is_disabled("Stand clear!")
+  expect becomes_true(15s, () => tab.is_visible("Launch"))
+  expect allowance(tab) == "88 of 100 strokes left" and not tab.is_visible("Skip to the landing")
+}
+
+test "leaving in mid-air doesn't win the strokes back" {
+  tab = open_tab("/")
+  tab.click("Launch")
+  wait(500ms)
+  if each(true, false) {
+    tab.reload()
+  } else {
+    tab.click("Tuesday")
+    expect allowance(tab) == "130 of 130 strokes left" and tab.is_enabled("Launch")
+    tab.click("Monday")
+  }
+
+  expect allowance(tab) == "88 of 100 strokes left" and tab.is_enabled("Launch")
+}
+
+test "two tabs draw on one allowance, even while both have a rocket in the air" {
+  (first, second) = (open_tab("/"), open_tab("/"))
+  set_up(first, 800, 40, 30, 30)
+  set_up(second, 800, 35, 30, 30)
+  first.click("Launch")
+  second.click("Launch")
+  expect allowance(first) == "25 of 100 strokes left"
+  expect allowance(second) == "25 of 100 strokes left"
+  expect first.is_disabled("Only 25 strokes left")
 }

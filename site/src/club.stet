@@ -1,26 +1,51 @@
-// The page's state: the day, the diary and the next launch.
+// The page's state: the day, the diary, the next launch and the flight that's on show.
 import storage
+import ./paint/pose { Pose }
 import ./rules/diary { Diary }
+import ./rules/playback { Cue }
 import ./rules/setup { Setup }
 import ./rules/weather { Day }
 
 // This brings back a reading on Monday, and leaves plenty to improve on.
 const first_setup = Setup { water: 400, strokes: 12, tilt: 0, timer: 20 }
 
-live saved = storage.slot("diary", Diary {})
+// A hidden tab gets no frames, so a longer gap than this counts as this long.
+const longest_frame_ms = 250.0
+
+live saved = storage.slot("diary", Diary {}, on.outside_change: end_show())
 
 pub var day = @saved.value.latest_day
 pub var next = latest_setup(@saved.value.latest_day)
 
-pub live notebook = Frozen.of(@saved.value.survey(@day))
+// A launch is saved at once, so that leaving in mid-air can't win its strokes back. Until the
+// rocket lands, the page goes on showing the readings and the stars from this earlier diary.
+var before_launch: Diary? = none
+
+// Where the show has got to, or none if nothing is playing.
+pub var cue: Cue? = none
 
 // How long the wind has been blowing the clouds along, in seconds.
 pub var breeze_seconds = 0.0
+
+pub live is_in_air = @before_launch is not none
+pub live revealed = @before_launch else @saved.value
+
+// The survey counts a flight that's still in the air, and the notebook doesn't.
+pub live survey = Frozen.of(@saved.value.survey(@day))
+pub live notebook = if @is_in_air { Frozen.of(@revealed.survey(@day)) } else { @survey }
+
+pub live shown = @survey.attempts.last().map(attempt => Frozen.of(attempt))
+
+pub live pose = match (@shown, @cue) {
+  (some(attempt), some(now)) => Pose.at(attempt.flight, now)
+  else => Pose.waiting(@next)
+}
 
 fn latest_setup(of: Day) -> Setup { @saved.value.entry(of).launches.last() else first_setup }
 
 pub fn choose_day(chosen: Day) {
   if chosen == @day { return }
+  end_show()
   @day = chosen
   @next = latest_setup(chosen)
 }
@@ -28,8 +53,34 @@ pub fn choose_day(chosen: Day) {
 pub fn adjust(setup: Setup) { @next = setup }
 
 pub fn launch() {
-  (today, setup) = (@day, @next)
-  _ = @saved.change(it => it.launch(today, setup))
+  if @is_in_air { return }
+  (today, setup, before) = (@day, @next, @saved.value)
+  if not @saved.change(it => it.launch(today, setup)) { return }
+  @before_launch = before
+  play()
+}
+
+action play() {
+  restart if running
+
+  attempt = @shown else return
+  var elapsed = 0.0
+  @cue = playback.cue_at(attempt.flight, elapsed)
+  var last_frame = await Window.next_frame()
+  while @cue is not none {
+    now = await Window.next_frame()
+    elapsed += min(now - last_frame, longest_frame_ms)
+    last_frame = now
+    @cue = playback.cue_at(attempt.flight, elapsed)
+  }
+
+  @before_launch = none
+}
+
+pub fn end_show() {
+  play.stop()
+  @cue = none
+  @before_launch = none
 }
 
 task blow {

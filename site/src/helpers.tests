@@ -10,6 +10,7 @@ pub fn set_up(tab: BrowserTab, water: Int, strokes: Int, tilt: Int, timer: Int) 
 pub fn fly(tab: BrowserTab, water: Int, strokes: Int, tilt: Int, timer: Int) {
   set_up(tab, water, strokes, tilt, timer)
   tab.click("Launch")
+  tab.click("Skip to the landing")
 }
 
 pub fn allowance(tab: BrowserTab) -> Text { tab.texts(css(".allowance p")).join("") }

@@ -1,17 +1,78 @@
 // The wide view of the field and the sky above it.
-import ../rules/weather { Day }
+import ../rules/playback { Cue }
+import ../rules/survey { Attempt, Survey }
+import ../words
 import ./camera { Camera }
 import ./pen { Pen }
+import ./pose { Pose }
+import ./rocket
 import ./schoolyard
 import ./sky
+import ./trail
+
+// At its true size the rocket would be a speck, so it's drawn this many meters long.
+const rocket_length = 5.5
+
+const faded_trails = 4
 
 // The seconds keep the clouds and the wind moving.
-pub data Scene { day: Day, seconds: F64 }
+pub data Scene {
+  notebook: Frozen<Survey>,
+  shown: Frozen<Attempt>?,
+  cue: Cue?,
+  pose: Pose,
+  seconds: F64,
+}
 
 pub fn paint(pen: Pen, scene: Scene) {
-  camera = Camera(pen.width, pen.height, scene.day)
+  day = scene.notebook.day
+  camera = Camera(pen.width, pen.height, day)
   camera.in_meters(pen, () => {
-    sky.draw(pen, camera, scene.day, scene.seconds)
-    schoolyard.draw(pen, camera, scene.day, scene.seconds)
+    sky.draw(pen, camera, day, scene.seconds)
+    schoolyard.draw(pen, camera, day, scene.seconds)
   })
+
+  draw_wanted_heights(pen, camera, scene.notebook.value)
+  attempts = scene.notebook.attempts
+  for earlier in attempts[max(attempts.size - faded_trails, 0)..] {
+    trail.draw_faded(pen, camera, earlier.flight)
+  }
+
+  if scene.shown is some(shown) {
+    trail.draw(pen, camera, shown.value, playback.seen_ms(shown.flight, scene.cue))
+  }
+
+  draw_rocket(pen, camera, scene.pose)
+}
+
+fn draw_wanted_heights(pen: Pen, camera: Camera, notebook: Survey) {
+  for height in notebook.day.wanted_heights() {
+    y = camera.y(F64(height))
+    across = [(0.0, y), (pen.width, y)]
+    if notebook.has_reading(height) {
+      pen.line(across, "#ffffff44", 1)
+      pen.tag("{height} m ✓", 0, y, "#14663a", "#fff")
+    } else {
+      pen.line(across, "#ffffffcc", 1.5, dashes: [7.0, 8.0])
+      pen.tag("{height} m", 0, y, "#fff")
+    }
+  }
+}
+
+fn draw_rocket(pen: Pen, camera: Camera, pose: Pose) {
+  position = pose.sample.body.position
+  tilt = F64(pose.setup.tilt).to_radians()
+  camera.in_meters(pen, () => {
+    pen.placed(0, 0, () => rocket.draw_stand(pen, tilt), scale: rocket_length)
+    pen.placed(position.x, position.y, () => rocket.draw(pen, pose), scale: rocket_length)
+  })
+
+  // A rocket that's out of the picture gets a label at the edge.
+  y = camera.y(position.y).clamp(16.0, max(camera.ground_y, 16.0))
+  if position.y > camera.ceiling() {
+    pen.tag("↑ {words.meters(position.y)} up", camera.x(position.x), y, "#fff")
+  } else if position.x.abs() > camera.reach() {
+    away = "{words.meters(position.x.abs())} to the {words.side(position.x)}"
+    pen.tag(away, camera.x(position.x), y, "#fff")
+  }
 }

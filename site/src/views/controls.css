@@ -21,5 +21,5 @@
 .cost { background: repeating-linear-gradient(120deg, #e5532e 0 4px, #ffb59c 4px 7px) }
 
 .launch { width: 100%; min-height: 48px; font-size: 1.15rem; font-weight: 700 }
-.launch.primary:enabled { background: #d9431f; border-color: #d9431f; box-shadow: 0 3px 0 #9e2d12 }
-.launch.primary:enabled:hover { background: #c73a18 }
+.launch.primary:not([aria-disabled="true"]) { background: #d9431f; border-color: #d9431f; box-shadow: 0 3px 0 #9e2d12 }
+.launch.primary:not([aria-disabled="true"]):hover { background: #c73a18 }

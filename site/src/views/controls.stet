@@ -75,7 +75,7 @@ view Slider(name: Str, icon: icons.Drawing, shown: Str, amount: Int, on.slide: I
 
 // The striped end of the bar is what the next launch would cost.
 view Allowance() {
-  left = club.notebook.strokes_left
+  left = club.survey.strokes_left
   cost = min(club.next.strokes, left)
   percent = 100.0 / F64(club.day.allowance)
 
@@ -91,14 +91,16 @@ view Allowance() {
 view LaunchButton() {
   live refusal = why_not()
 
-  <button class="primary launch" disabled={@refusal is not none}>
+  // A button that's only marked as disabled keeps the focus, ready for the next launch.
+  <button class="primary launch" aria-disabled={@refusal is not none}>
     if @refusal is some(reason) { {reason} } else { <Icon name={icons.rocket}/>"Launch" }
   </button>
 }
 
 fn why_not() -> Text? {
-  left = club.notebook.strokes_left
-  if club.notebook.is_complete() { return "Every height is read" }
+  left = club.survey.strokes_left
+  if club.is_in_air { return "Stand clear!" }
+  if club.survey.is_complete() { return "Every height is read" }
   if left == 0 { return "No strokes left" }
   if club.next.strokes > left { return "Only {words.strokes(left)} left" }
   none

@@ -1,0 +1,53 @@
+// The line that a flight leaves in the sky, with the readings that it took on the way.
+import ../rules/flight { Flight, Sample }
+import ../rules/playback
+import ../rules/survey { Attempt }
+import ./camera { Camera }
+import ./pen { Pen, ink }
+import ./rocket { logging_amber, water_blue }
+
+fn place(camera: Camera, sample: Sample) -> (F64, F64) {
+  (camera.x(sample.body.position.x), camera.y(sample.height()))
+}
+
+pub fn draw_faded(pen: Pen, camera: Camera, flown: Flight) {
+  pen.line(flown.samples.map(sample => place(camera, sample)), "#ffffff55", 1.5)
+}
+
+pub fn draw(pen: Pen, camera: Camera, attempt: Attempt, until_ms: Int) {
+  for stretch in playback.stretches(attempt.flight, until_ms, sample => place(camera, sample)) {
+    match stretch.phase {
+      :thrust => pen.line(stretch.points, water_blue, 4)
+      :logging => pen.line(stretch.points, logging_amber, 5)
+      :coast | :drift => pen.line(stretch.points, "#1f3148aa", 2, dashes: [1.0, 6.0])
+    }
+  }
+
+  for reading in attempt.taken {
+    if reading.ms > until_ms { continue }
+    x = camera.x(attempt.flight.at(reading.ms).body.position.x)
+    draw_reading(pen, x, camera.y(F64(reading.height)), until_ms - reading.ms)
+  }
+
+  if until_ms >= attempt.flight.landing().ms { draw_landing(pen, camera, attempt.flight) }
+}
+
+// A ring spreads from a reading that has just been taken.
+fn draw_reading(pen: Pen, x: F64, y: F64, age_ms: Int) {
+  spread = F64(age_ms) / 700.0
+  if spread < 1.0 {
+    pen.disc(x, y, 8.0 + 34.0 * spread, "rgb(255 220 90 / {1.0 - spread})")
+  }
+
+  pen.disc(x, y, 7, ink)
+  pen.disc(x, y, 5, "#fff3c4")
+}
+
+fn draw_landing(pen: Pen, camera: Camera, flown: Flight) {
+  x = camera.x(flown.landing().body.position.x)
+  is_inside = survey.lands_inside(flown)
+  color = if is_inside { "#14663a" } else { "#c0281b" }
+  y = camera.ground_y
+  pen.shape([(x, y + 2.0), (x + 7.0, y + 16.0), (x - 7.0, y + 16.0)], color)
+  pen.tag(if is_inside { "Landed inside" } else { "Over the fence" }, x, y + 24.0, color, "#fff")
+}
