@@ -10,7 +10,7 @@
   --paper: #f6f1e4;
 }
 
-body { background: var(--paper); color: var(--ink) }
+body, .page { background: var(--paper); color: var(--ink) }
 
 canvas { display: block; width: 100%; height: 100%; min-height: 0 }
 
@@ -34,7 +34,34 @@ canvas { display: block; width: 100%; height: 100%; min-height: 0 }
   box-shadow: 0 1px 2px #1f314822, 0 4px 14px #1f314810;
 }
 
-.board { display: grid; grid-template: 500px / 300px 1fr; gap: 12px }
+.board {
+  display: grid;
+  grid-template:
+    "close-up field    field  field  air" minmax(0, 1fr)
+    "controls field    field  field  air" 180px
+    "controls debrief  debrief graphs graphs" 216px
+    / 300px 1fr 1fr 1fr 250px;
+  gap: 12px;
+  height: clamp(640px, 100dvh - 76px, 940px);
+}
 
-.field { position: relative }
-.skip { position: absolute; top: 10px; right: 10px }
+.controls { grid-area: controls }
+
+.field { grid-area: field; position: relative }
+.skip { position: absolute; top: 10px; right: 10px; background: #fff }
+
+.close-up {
+  grid-area: close-up;
+  position: relative;
+
+  p {
+    position: absolute;
+    inset: 8px auto auto 8px;
+    margin: 0;
+    padding: 2px 10px;
+    border-radius: 99px;
+    background: #ffffffd9;
+    font-weight: 600;
+    font-variant-numeric: tabular-nums;
+  }
+}

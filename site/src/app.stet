@@ -1,10 +1,12 @@
 import icons { Icon }
 import widgets/tabs
 import ./club
+import ./paint/close_up
 import ./paint/field
 import ./rules/weather { Day }
 import ./views/controls { Controls }
 import ./views/picture { Picture }
+import ./words
 
 view Page() {
   <main class="page light">
@@ -13,6 +15,7 @@ view Page() {
       <Week/>
     </header>
     <tabs.Panel id="week" class="board">
+      <CloseUp/>
       <Controls/>
       <Field/>
     </tabs.Panel>
@@ -51,5 +54,24 @@ view Field() {
         <Icon name={icons.fast_forward}/>"Skip to the landing"
       </button>
     }
+  </section>
+}
+
+view CloseUp() {
+  live contents = club.pose.sample.bottle
+
+  <section class="close-up panel">
+    <Picture
+      label="A close-up of the rocket"
+      subject={(club.pose, club.day)}
+      on.paint={close_up.paint(value, club.pose, club.day)}
+    />
+    <p>
+      if club.pose.is_launched and @contents.is_spent() {
+        "{words.meters(club.pose.sample.height())} up"
+      } else {
+        "{@contents.milliliters().to_fixed(0)} mL at {words.bar(@contents)}"
+      }
+    </p>
   </section>
 }

@@ -18,7 +18,7 @@ test "the sliders say what they're set to" {
   set_up(tab, 1000, 10, -12, 35)
   expect tab.texts(css(".slider b")) == ["1000 mL", "10 · 2.0 bar", "12° left", "3.5 s"]
   set_up(tab, 1500, 25, 0, 10)
-  expect tab.texts(css(".slider b")) == ["1500 mL", "25 · 8.0 bar (valve open)", "upright", "1.0 s"]
+  expect tab.texts(css(".slider b")) == ["1500 mL", "25 · valve open", "upright", "1.0 s"]
 }
 
 test "a launch can't take more strokes than are left" {
@@ -80,4 +80,21 @@ test "two tabs draw on one allowance, even while both have a rocket in the air" 
   expect allowance(first) == "25 of 100 strokes left"
   expect allowance(second) == "25 of 100 strokes left"
   expect first.is_disabled("Only 25 strokes left")
+}
+
+test "the close-up shows the water that's poured, and the pressure rising as it's pumped" {
+  tab = open_tab("/")
+  bottle = css(".close-up canvas")
+  box = tab.bounding_box(bottle)
+  (x, y) = (box.width / 2.0 + 20.0, box.height / 2.0)
+  set_up(tab, 200, 10, 0, 30)
+  wait(100ms)
+  expect tab.color_at(bottle, x, y).r > 120
+  set_up(tab, 1500, 10, 0, 30)
+  wait(100ms)
+  expect tab.color_at(bottle, x, y).r == 0x1e
+  expect tab.texts(css(".close-up p")) == ["1500 mL at 4.1 bar"]
+  tab.click("Launch")
+  wait(500ms)
+  expect tab.texts(css(".close-up p")) == ["1500 mL at 2.0 bar"]
 }

@@ -1,4 +1,5 @@
 // How each kind of figure is written, so that it reads the same everywhere.
+import ./rules/bottle { Bottle }
 
 pub fn meters(length: F64) -> Text { "{length.to_fixed(1)} m" }
 
@@ -13,3 +14,5 @@ pub fn tilt(degrees: Int) -> Text {
 }
 
 pub fn strokes(count: Int) -> Text { count.with_noun("stroke", "strokes") }
+
+pub fn bar(contents: Bottle) -> Text { "{contents.bar().to_fixed(1)} bar" }

@@ -1,8 +1,10 @@
 // The wide view of the field and the sky above it.
 import ../rules/playback { Cue }
 import ../rules/survey { Attempt, Survey }
+import ../rules/vector { Vector }
 import ../words
 import ./camera { Camera }
+import ./children
 import ./pen { Pen }
 import ./pose { Pose }
 import ./rocket
@@ -30,6 +32,7 @@ pub fn paint(pen: Pen, scene: Scene) {
   camera.in_meters(pen, () => {
     sky.draw(pen, camera, day, scene.seconds)
     schoolyard.draw(pen, camera, day, scene.seconds)
+    children.draw(pen, scene.pose.sample.height() > 0.0, scene.seconds)
   })
 
   draw_wanted_heights(pen, camera, scene.notebook.value)
@@ -62,9 +65,11 @@ fn draw_wanted_heights(pen: Pen, camera: Camera, notebook: Survey) {
 fn draw_rocket(pen: Pen, camera: Camera, pose: Pose) {
   position = pose.sample.body.position
   tilt = F64(pose.setup.tilt).to_radians()
+  nozzle = drawn_nozzle(pose)
   camera.in_meters(pen, () => {
+    if not pose.is_launched { draw_aim(pen, tilt) }
     pen.placed(0, 0, () => rocket.draw_stand(pen, tilt), scale: rocket_length)
-    pen.placed(position.x, position.y, () => rocket.draw(pen, pose), scale: rocket_length)
+    pen.placed(nozzle.x, nozzle.y, () => rocket.draw(pen, pose), scale: rocket_length)
   })
 
   // A rocket that's out of the picture gets a label at the edge.
@@ -75,4 +80,19 @@ fn draw_rocket(pen: Pen, camera: Camera, pose: Pose) {
     away = "{words.meters(position.x.abs())} to the {words.side(position.x)}"
     pen.tag(away, camera.x(position.x), y, "#fff")
   }
+}
+
+// Once it's clear of the ground, the oversized rocket is drawn with its thermometer at the true
+// position, so that it never seems to touch a height that it didn't reach.
+fn drawn_nozzle(pose: Pose) -> Vector {
+  thermometer = Vector.leaning(pose.lean()) * 0.9 + Vector { y: rocket.clearance }
+  pose.sample.body.position - thermometer * (rocket_length * min(pose.sample.height() / 9.0, 1.0))
+}
+
+fn draw_aim(pen: Pen, tilt: F64) {
+  pen.placed(0, rocket.clearance * rocket_length, turn: tilt, draw: () => {
+    for i in 0..5 {
+      pen.disc(0, 7.5 + 1.8 * F64(i), 0.4 - 0.05 * F64(i), "#e5432e")
+    }
+  })
 }

@@ -3,13 +3,11 @@
 .sliders { display: grid; flex: 1; gap: 8px 16px; align-content: space-around }
 
 .slider {
-  display: grid;
-  grid-template-columns: auto 1fr;
-  gap: 2px 8px;
+  gap: 2px;
 
-  span { display: flex; align-items: center; gap: 6px; font-weight: 500 }
-  b { text-align: right; font-variant-numeric: tabular-nums; color: var(--primary-text) }
-  input { grid-column: 1 / -1; width: 100%; margin: 0 }
+  span { display: flex; align-items: center; gap: 6px; font-weight: 500; white-space: nowrap }
+  b { margin-left: auto; font-variant-numeric: tabular-nums; color: var(--primary-text) }
+  input { width: 100%; margin: 0 }
 }
 
 .allowance p { margin: 0 0 4px }

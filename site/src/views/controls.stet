@@ -15,7 +15,7 @@ pub view Controls() {
 
 view Sliders(next: Setup) {
   pumped = Bottle.pumped(next.water, next.strokes)
-  valve = if pumped.pressure == bottle.valve_pressure { " (valve open)" } else { "" }
+  pressure = if pumped.pressure == bottle.valve_pressure { "valve open" } else { words.bar(pumped) }
 
   <div class="sliders">
     <Slider
@@ -31,7 +31,7 @@ view Sliders(next: Setup) {
     <Slider
       name="Pump strokes"
       icon={icons.gauge}
-      shown="{next.strokes} · {pumped.bar().to_fixed(1)} bar{valve}"
+      shown="{next.strokes} · {pressure}"
       min="1"
       max={setup.max_strokes}
       amount={next.strokes}
@@ -60,8 +60,7 @@ view Sliders(next: Setup) {
 
 view Slider(name: Str, icon: icons.Drawing, shown: Str, amount: Int, on.slide: Int, ...input) {
   <label class="slider">
-    <span><Icon name={icon}/>{name}</span>
-    <b>{shown}</b>
+    <span><Icon name={icon}/>{name}<b>{shown}</b></span>
     <input
       type="range"
       aria-label={name}
