@@ -37,10 +37,10 @@ canvas { display: block; width: 100%; height: 100%; min-height: 0 }
 .board {
   display: grid;
   grid-template:
-    "close-up field    field  field  air" minmax(0, 1fr)
-    "controls field    field  field  air" 180px
-    "controls debrief  debrief graphs graphs" 216px
-    / 300px 1fr 1fr 1fr 250px;
+    "close-up field   field  air" minmax(0, 1fr)
+    "controls field   field  air" 170px
+    "controls debrief thrust height" 216px
+    / 300px minmax(0, 1.6fr) minmax(0, 1fr) minmax(0, 1.15fr);
   gap: 12px;
   height: clamp(640px, 100dvh - 76px, 940px);
 }
@@ -65,3 +65,18 @@ canvas { display: block; width: 100%; height: 100%; min-height: 0 }
     font-variant-numeric: tabular-nums;
   }
 }
+
+.panel h2 { margin: 0; font-size: 1rem; font-weight: 700 }
+
+.chart {
+  display: grid;
+  grid-template-rows: auto minmax(0, 1fr);
+  margin: 0;
+
+  figcaption { padding: 10px 14px 0; color: inherit; font-size: 1rem; text-align: left }
+  figcaption span { color: var(--muted-foreground); font-size: 0.92rem; font-variant-numeric: tabular-nums }
+}
+
+.thrust { grid-area: thrust }
+.height { grid-area: height }
+.thrust canvas, .height canvas { cursor: crosshair; touch-action: pan-y }

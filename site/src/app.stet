@@ -4,6 +4,7 @@ import ./club
 import ./paint/close_up
 import ./paint/field
 import ./rules/weather { Day }
+import ./views/charts { HeightChart, ThrustChart }
 import ./views/controls { Controls }
 import ./views/picture { Picture }
 import ./words
@@ -18,6 +19,8 @@ view Page() {
       <CloseUp/>
       <Controls/>
       <Field/>
+      <ThrustChart/>
+      <HeightChart/>
     </tabs.Panel>
   </main>
 }
@@ -49,7 +52,7 @@ view Field() {
       subject={@scene}
       on.paint={field.paint(value, @scene)}
     />
-    if club.cue is not none {
+    if club.played is not none {
       <button class="skip small" on.click={club.end_show()}>
         <Icon name={icons.fast_forward}/>"Skip to the landing"
       </button>

@@ -22,7 +22,10 @@ pub var next = latest_setup(@saved.value.latest_day)
 var before_launch: Diary? = none
 
 // Where the show has got to, or none if nothing is playing.
-pub var cue: Cue? = none
+pub var played: Cue? = none
+
+// The time that the pointer is on in a graph.
+var inspected_ms: Int? = none
 
 // How long the wind has been blowing the clouds along, in seconds.
 pub var breeze_seconds = 0.0
@@ -35,6 +38,13 @@ pub live survey = Frozen.of(@saved.value.survey(@day))
 pub live notebook = if @is_in_air { Frozen.of(@revealed.survey(@day)) } else { @survey }
 
 pub live shown = @survey.attempts.last().map(attempt => Frozen.of(attempt))
+
+// The moment that's in the pictures, or none for the rocket that's waiting on the stand.
+pub live cue: Cue? = if @played is none and @inspected_ms is some(ms) {
+  :flying(ms)
+} else {
+  @played
+}
 
 pub live pose = match (@shown, @cue) {
   (some(attempt), some(now)) => Pose.at(attempt.flight, now)
@@ -50,7 +60,13 @@ pub fn choose_day(chosen: Day) {
   @next = latest_setup(chosen)
 }
 
-pub fn adjust(setup: Setup) { @next = setup }
+// The stand comes back into view, so that the change can be seen.
+pub fn adjust(setup: Setup) {
+  @next = setup
+  @inspected_ms = none
+}
+
+pub fn inspect(ms: Int?) { @inspected_ms = ms }
 
 pub fn launch() {
   if @is_in_air { return }
@@ -65,13 +81,13 @@ action play() {
 
   attempt = @shown else return
   var elapsed = 0.0
-  @cue = playback.cue_at(attempt.flight, elapsed)
+  @played = playback.cue_at(attempt.flight, elapsed)
   var last_frame = await Window.next_frame()
-  while @cue is not none {
+  while @played is not none {
     now = await Window.next_frame()
     elapsed += min(now - last_frame, longest_frame_ms)
     last_frame = now
-    @cue = playback.cue_at(attempt.flight, elapsed)
+    @played = playback.cue_at(attempt.flight, elapsed)
   }
 
   @before_launch = none
@@ -79,7 +95,8 @@ action play() {
 
 pub fn end_show() {
   play.stop()
-  @cue = none
+  @inspected_ms = none
+  @played = none
   @before_launch = none
 }
 

@@ -14,3 +14,9 @@ pub fn fly(tab: BrowserTab, water: Int, strokes: Int, tilt: Int, timer: Int) {
 }
 
 pub fn allowance(tab: BrowserTab) -> Text { tab.texts(css(".allowance p")).join("") }
+
+// Whether a canvas has exactly this color at a point.
+pub fn is_painted(tab: BrowserTab, canvas: Str, x: F64, y: F64, color: Int) -> Bool {
+  found = tab.color_at(css(canvas), x, y)
+  found.a == 255 and found.r * 0x10000 + found.g * 0x100 + found.b == color
+}

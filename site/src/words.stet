@@ -1,7 +1,8 @@
 // How each kind of figure is written, so that it reads the same everywhere.
 import ./rules/bottle { Bottle }
 
-pub fn meters(length: F64) -> Text { "{length.to_fixed(1)} m" }
+// This rounds down, so that a rocket that just missed 30 m isn't said to have reached it.
+pub fn meters(length: F64) -> Text { "{((length * 10.0).floor() / 10.0).to_fixed(1)} m" }
 
 pub fn seconds(ms: Int) -> Text { "{(F64(ms) / 1000.0).to_fixed(1)} s" }
 
@@ -16,3 +17,5 @@ pub fn tilt(degrees: Int) -> Text {
 pub fn strokes(count: Int) -> Text { count.with_noun("stroke", "strokes") }
 
 pub fn bar(contents: Bottle) -> Text { "{contents.bar().to_fixed(1)} bar" }
+
+expect meters(29.97) == "29.9 m"

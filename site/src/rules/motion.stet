@@ -1,7 +1,7 @@
 // How thrust, gravity and the air move the rocket over one short step of time.
 import ./vector { Vector }
 
-const gravity = 9.81
+pub const gravity = 9.81
 
 // The stand's rail holds the rocket's direction until it's this far away, in meters.
 const rail_length = 1.0

@@ -1,0 +1,55 @@
+// The frame of a graph against time: its axes, and where a value falls between them.
+import ./pen { Pen }
+
+const left = 34.0
+const right = 16.0
+const top = 12.0
+const bottom = 24.0
+
+pub const label_gray = "#5d6b7e"
+pub const rule_gray = "#e3e7ed"
+
+// An axis runs from 0 to a whole number of round steps.
+pub data Axis { step: F64, steps: Int }
+
+pub fn Axis.covering(most: F64) -> Axis {
+  round_steps = [0.05, 0.1, 0.2, 0.5, 1.0, 2.0, 5.0, 10.0, 20.0]
+  step = round_steps.first_where(size => most <= size * 5.0) else 50.0
+  Axis { step, steps: (most / step).ceil().to_int_clamped(1, 5) }
+}
+
+pub fn Axis.end(self) -> F64 { @step * F64(@steps) }
+
+pub data Plot { width: F64, height: F64, time: Axis, amount: Axis }
+
+pub fn Plot.x(self, seconds: F64) -> F64 { left + (@width - left - right) * seconds / @time.end() }
+
+pub fn Plot.y(self, value: F64) -> F64 {
+  @height - bottom - (@height - top - bottom) * value / @amount.end()
+}
+
+// The time that's under a pixel, on a graph of this width.
+pub fn ms_under(x: F64, width: F64, time: Axis) -> Int {
+  ((x - left) / (width - left - right) * time.end() * 1000.0).to_int_clamped(0, 100_000)
+}
+
+pub fn Plot.draw_axes(self, pen: Pen) {
+  for i in 0..=@amount.steps {
+    value = @amount.step * F64(i)
+    pen.line([(left, @y(value)), (@width - right, @y(value))], rule_gray, 1)
+    pen.text(short(value), left - 6.0, @y(value), label_gray, align: :right)
+  }
+
+  for i in 0..=@time.steps {
+    seconds = @time.step * F64(i)
+    unit = if i == @time.steps { " s" } else { "" }
+    pen.text(short(seconds) + unit, min(@x(seconds), @width - 20.0), @height - 12.0, label_gray)
+  }
+}
+
+fn short(value: F64) -> Text { value.round_to(2).without_exponent() }
+
+expect Axis.covering(43.0) == Axis { step: 10.0, steps: 5 }
+expect Axis.covering(102.4) == Axis { step: 50.0, steps: 3 }
+expect Axis.covering(0.0).end() > 0.0
+expect [0.1 * 3.0, 20.0].map(value => short(value)) == ["0.3", "20"]

@@ -1,0 +1,73 @@
+// The two graphs under the field. Pointing at either shows that moment of the flight everywhere.
+import ../club
+import ../paint/graphs { Graph }
+import ../paint/plot { Axis }
+import ../rules/flight { Flight }
+import ../rules/playback
+import ../words
+import ./picture { Picture }
+
+live graph = Graph {
+  attempt: club.shown,
+  until_ms: club.shown.map(it => playback.seen_ms(it.flight, club.played)) else 0,
+  marked_ms: if club.cue is some(:flying(ms)) { ms } else { none },
+}
+
+pub view ThrustChart() {
+  <figure class="chart thrust panel">
+    <figcaption><h2>"Thrust, N"</h2><span>{caption(thrust_caption)}</span></figcaption>
+    <Picture
+      label="Thrust against time"
+      subject={@graph}
+      on.paint={graphs.paint_thrust(value, @graph)}
+      on.pointermove={if club.shown is some(it) { inspect(event, graphs.thrust_time(it.flight)) }}
+      on.pointerleave={club.inspect(none)}
+    />
+  </figure>
+}
+
+pub view HeightChart() {
+  <figure class="chart height panel">
+    <figcaption><h2>"Height, m"</h2><span>{caption(height_caption)}</span></figcaption>
+    <Picture
+      label="Height against time"
+      subject={@graph}
+      on.paint={graphs.paint_height(value, @graph)}
+      on.pointermove={if club.shown is some(it) { inspect(event, graphs.height_time(it.flight)) }}
+      on.pointerleave={club.inspect(none)}
+    />
+  </figure>
+}
+
+fn inspect(event: PointerEvent, time: Axis) {
+  club.inspect(plot.ms_under(event.x, event.width, time))
+}
+
+fn caption(describe: fn(Flight, Int?) -> Text) -> Text {
+  attempt = @graph.attempt else return "no flight yet"
+  if club.cue is some(:pumping(_)) {
+    "pumping…"
+  } else {
+    describe(attempt.flight, @graph.marked_ms)
+  }
+}
+
+fn thrust_caption(flown: Flight, marked_ms: Int?) -> Text {
+  burnout = flown.burnout()
+  if marked_ms is some(ms) and ms < burnout.ms {
+    now = flown.at(ms)
+    return "{now.bottle.newtons().to_fixed(0)} N at {now.seconds().to_fixed(2)} s"
+  }
+
+  if burnout.ms == 0 { return "no water, so no thrust" }
+  gone = if burnout.bottle.water == 0 { "water" } else { "pressure" }
+  "{gone} gone at {burnout.seconds().to_fixed(2)} s"
+}
+
+fn height_caption(flown: Flight, marked_ms: Int?) -> Text {
+  if marked_ms is some(ms) {
+    return "{words.meters(flown.at(ms).height())} at {words.seconds(flown.at(ms).ms)}"
+  }
+
+  "peak of {words.meters(flown.peak().height())} at {words.seconds(flown.peak().ms)}"
+}

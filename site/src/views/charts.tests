@@ -1,0 +1,62 @@
+import test_tabs { BrowserTab, css, open_tab, wait }
+import ../helpers { fly, is_painted, set_up }
+
+with test_tabs
+
+fn captions(tab: BrowserTab) -> List<Text> { tab.texts(css(".thrust span, .height span")) }
+
+// The pixel that's these fractions of the way along a graph's two axes.
+fn pixel(tab: BrowserTab, canvas: Str, across: F64, up: F64) -> (F64, F64) {
+  box = tab.bounding_box(css(canvas))
+  (34.0 + (box.width - 50.0) * across, box.height - 24.0 - (box.height - 36.0) * up)
+}
+
+test "the captions say what ended the thrust, and where the flight peaked" {
+  tab = open_tab("/")
+  expect captions(tab) == ["no flight yet", "no flight yet"]
+  fly(tab, 800, 20, 0, 40)
+  expect captions(tab) == ["water gone at 0.64 s", "peak of 44.1 m at 3.2 s"]
+  fly(tab, 1200, 6, 0, 40)
+  expect captions(tab)[0] == "pressure gone at 1.73 s"
+  fly(tab, 0, 6, 0, 40)
+  expect captions(tab) == ["no water, so no thrust", "peak of 0.0 m at 0.0 s"]
+}
+
+test "the thrust graph falls from 43 N to 14 N, where the water ends it" {
+  tab = open_tab("/")
+  fly(tab, 800, 20, 0, 40)
+  wait(100ms)
+
+  // The air starts at 4.39 bar absolute and swells by 5/3, which leaves 1.13 bar over the outside.
+  for (seconds, newtons) in [(0.002, 43.0), (0.64, 14.5), (0.643, 7.0)] {
+    (x, y) = pixel(tab, ".thrust canvas", seconds / 0.8, newtons / 50.0)
+    expect is_painted(tab, ".thrust canvas", x, y, 0x1e90e8)
+  }
+
+  (x, y) = pixel(tab, ".thrust canvas", 0.7 / 0.8, 5.0 / 50.0)
+  expect tab.color_at(css(".thrust canvas"), x, y).a == 0
+}
+
+test "the height graph grows as the rocket flies, and is amber while it logs" {
+  tab = open_tab("/")
+  tab.set_frame_rate(10)
+  set_up(tab, 800, 20, 0, 32)
+  tab.click("Launch")
+  wait(4s)
+  (x, y) = pixel(tab, ".height canvas", 3.3 / 15.0, 44.0 / 50.0)
+  expect not is_painted(tab, ".height canvas", x, y, 0xffb000)
+  tab.click("Skip to the landing")
+  wait(200ms)
+  expect is_painted(tab, ".height canvas", x, y, 0xffb000)
+}
+
+test "pointing at a graph shows that moment in the close-up, until the pointer leaves" {
+  tab = open_tab("/")
+  fly(tab, 800, 20, 0, 32)
+  (x, y) = pixel(tab, ".height canvas", 3.22 / 15.0, 0.5)
+  tab.point_at(css(".height canvas"), x, y)
+  expect captions(tab)[1] == "44.1 m at 3.2 s"
+  expect tab.texts(css(".close-up p")) == ["44.1 m up"]
+  tab.hover(css("h1"))
+  expect tab.texts(css(".close-up p")) == ["800 mL at 3.4 bar"]
+}
