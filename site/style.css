@@ -77,6 +77,8 @@ canvas { display: block; width: 100%; height: 100%; min-height: 0 }
   figcaption span { color: var(--muted-foreground); font-size: 0.92rem; font-variant-numeric: tabular-nums }
 }
 
+.air { grid-area: air; position: relative; grid-template-rows: minmax(0, 1fr) }
+.air figcaption { position: absolute; inset: 0 0 auto; display: flex; justify-content: space-between }
 .thrust { grid-area: thrust }
 .height { grid-area: height }
 .thrust canvas, .height canvas { cursor: crosshair; touch-action: pan-y }

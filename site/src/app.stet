@@ -4,7 +4,7 @@ import ./club
 import ./paint/close_up
 import ./paint/field
 import ./rules/weather { Day }
-import ./views/charts { HeightChart, ThrustChart }
+import ./views/charts { AirChart, HeightChart, ThrustChart }
 import ./views/controls { Controls }
 import ./views/picture { Picture }
 import ./words
@@ -19,6 +19,7 @@ view Page() {
       <CloseUp/>
       <Controls/>
       <Field/>
+      <AirChart/>
       <ThrustChart/>
       <HeightChart/>
     </tabs.Panel>

@@ -20,3 +20,6 @@ pub fn is_painted(tab: BrowserTab, canvas: Str, x: F64, y: F64, color: Int) -> B
   found = tab.color_at(css(canvas), x, y)
   found.a == 255 and found.r * 0x10000 + found.g * 0x100 + found.b == color
 }
+
+// What the picture of the air says to a screen reader.
+pub fn notebook(tab: BrowserTab) -> Text { tab.name_of(css(".air canvas")) }

@@ -18,4 +18,6 @@ pub fn strokes(count: Int) -> Text { count.with_noun("stroke", "strokes") }
 
 pub fn bar(contents: Bottle) -> Text { "{contents.bar().to_fixed(1)} bar" }
 
+pub fn celsius(degrees: F64) -> Text { "{degrees.to_fixed(1)} °C" }
+
 expect meters(29.97) == "29.9 m"

@@ -1,5 +1,7 @@
-// The two graphs under the field. Pointing at either shows that moment of the flight everywhere.
+// The picture of the air, and the two graphs of a flight. Pointing at either of those shows that
+// moment of the flight everywhere.
 import ../club
+import ../paint/air
 import ../paint/graphs { Graph }
 import ../paint/plot { Axis }
 import ../rules/flight { Flight }
@@ -11,6 +13,23 @@ live graph = Graph {
   attempt: club.shown,
   until_ms: club.shown.map(it => playback.seen_ms(it.flight, club.played)) else 0,
   marked_ms: if club.cue is some(:flying(ms)) { ms } else { none },
+}
+
+pub view AirChart() {
+  live readings = club.notebook.readings()
+  live listed = @readings.map(it => "{words.celsius(it.celsius)} at {it.height} m").join(", ")
+
+  <figure class="chart air panel">
+    <figcaption>
+      <h2>"Picture of the air"</h2>
+      <span>"{@readings.size} of {club.day.wanted_heights().size} read"</span>
+    </figcaption>
+    <Picture
+      label={if @readings.is_empty() { "No readings yet" } else { @listed }}
+      subject={club.notebook}
+      on.paint={air.paint(value, club.notebook.value)}
+    />
+  </figure>
 }
 
 pub view ThrustChart() {

@@ -1,5 +1,5 @@
 import test_tabs { BrowserTab, css, open_tab, wait }
-import ../helpers { fly, is_painted, set_up }
+import ../helpers { fly, is_painted, notebook, set_up }
 
 with test_tabs
 
@@ -59,4 +59,32 @@ test "pointing at a graph shows that moment in the close-up, until the pointer l
   expect tab.texts(css(".close-up p")) == ["44.1 m up"]
   tab.hover(css("h1"))
   expect tab.texts(css(".close-up p")) == ["800 mL at 3.4 bar"]
+}
+
+test "readings reach the picture of the air only when the rocket has landed inside the fence" {
+  tab = open_tab("/")
+  tab.set_frame_rate(5)
+  fly(tab, 800, 20, 20, 32)
+  expect notebook(tab) == "No readings yet"
+  set_up(tab, 800, 20, 0, 32)
+  tab.click("Launch")
+  wait(10s)
+  expect notebook(tab) == "No readings yet" and tab.is_visible("0 of 4 read")
+  wait(4s)
+  expect notebook(tab) == "22.0 °C at 30 m, 21.7 °C at 40 m"
+  expect tab.is_visible("2 of 4 read")
+}
+
+test "a reading colors its own layer, and is plotted at its temperature" {
+  tab = open_tab("/")
+  fly(tab, 800, 20, 0, 32)
+  wait(100ms)
+
+  // Monday's picture is 55 m high, and its axis goes from 21 to 25 degrees.
+  box = tab.bounding_box(css(".air canvas"))
+  per_meter = (box.height - 44.0) / 55.0
+  (at_20, at_30) = (35.0 * per_meter, 25.0 * per_meter)
+  expect is_painted(tab, ".air canvas", box.width - 14.0, at_20, 0xeef1f5)
+  expect is_painted(tab, ".air canvas", box.width - 14.0, at_30, 0xaeccdc)
+  expect is_painted(tab, ".air canvas", 66.0 + (box.width - 92.0) / 4.0, at_30, 0xffffff)
 }
