@@ -7,6 +7,7 @@ import ./rules/weather { Day }
 import ./views/charts { AirChart, HeightChart, ThrustChart }
 import ./views/controls { Controls }
 import ./views/picture { Picture }
+import ./views/report { Report }
 import ./words
 
 view Page() {
@@ -19,6 +20,7 @@ view Page() {
       <CloseUp/>
       <Controls/>
       <Field/>
+      <Report/>
       <AirChart/>
       <ThrustChart/>
       <HeightChart/>

@@ -20,4 +20,11 @@ pub fn bar(contents: Bottle) -> Text { "{contents.bar().to_fixed(1)} bar" }
 
 pub fn celsius(degrees: F64) -> Text { "{degrees.to_fixed(1)} °C" }
 
+pub fn heights(all: [Int]) -> Text {
+  last = all.last() else return "none"
+  earlier = all[..all.size - 1].map(height => "{height}")
+  if earlier.is_empty() { "{last} m" } else { "{earlier.join(", ")} and {last} m" }
+}
+
+expect heights([10]) == "10 m" and heights([10, 20, 30]) == "10, 20 and 30 m"
 expect meters(29.97) == "29.9 m"

@@ -2,6 +2,7 @@
 import json { Json }
 
 pub const max_water = 1600
+pub const water_step = 50
 pub const max_strokes = 40
 pub const max_tilt = 35
 pub const min_timer = 10

@@ -24,7 +24,7 @@ view Sliders(next: Setup) {
       shown="{next.water} mL"
       min="0"
       max={setup.max_water}
-      step="50"
+      step={setup.water_step}
       amount={next.water}
       on.slide={club.adjust(Setup { ..club.next, water: value })}
     />

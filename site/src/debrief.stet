@@ -1,0 +1,83 @@
+// What the club makes of a flight, in words.
+import ./rules/bottle
+import ./rules/coach
+import ./rules/flight { Flight }
+import ./rules/logger { Reading }
+import ./rules/survey { Attempt }
+import ./rules/weather { Day }
+import ./words
+
+// A parachute that opens on a faster climb than this, in meters a second, costs a lot of height.
+const fast_climb = 8.0
+
+pub fn headline(attempt: Attempt) -> Text {
+  flown = attempt.flight
+  if not attempt.kept.is_empty() { return "Brought back {heights(attempt.kept)}" }
+  if not survey.lands_inside(flown) {
+    if attempt.taken.is_empty() { return "Over the fence" }
+    return "Lost {heights(attempt.taken)} over the fence"
+  }
+
+  if not attempt.taken.is_empty() { return "Already had {heights(attempt.taken)}" }
+  if is_dud(flown) { return "No lift-off" }
+  if logger.span(flown) is none {
+    "Down before the parachute opened"
+  } else {
+    "No wanted height logged"
+  }
+}
+
+// The most useful remarks come first.
+pub fn remarks(flown: Flight, day: Day) -> List<Text> {
+  all = [on_fence(flown), on_logger(flown), on_water(flown, day), on_climb(flown), on_valve(flown)]
+  all.filter_map(remark => remark)
+}
+
+fn heights(readings: [Reading]) -> Text { words.heights(readings.map(it => it.height)) }
+
+fn is_dud(flown: Flight) -> Bool { flown.peak().height() < 1.0 }
+
+fn on_fence(flown: Flight) -> Text? {
+  if survey.lands_inside(flown) { return none }
+  x = flown.landing().body.position.x
+  beyond = (x.abs() - survey.fence).ceil().to_fixed(0)
+  "It landed {beyond} m past the {words.side(x)} fence. Tilt more to the {words.side(-x)}."
+}
+
+fn on_logger(flown: Flight) -> Text? {
+  if is_dud(flown) { return none }
+  if logger.span(flown) is some((low, high)) {
+    // Both ends are rounded inward, so that a height that was just missed is outside them.
+    lowest = ((low * 10.0).ceil() / 10.0).to_fixed(1)
+    return "The logger ran between {words.meters(high)} and {lowest} m."
+  }
+
+  "It peaked at {words.seconds(flown.peak().ms)}, so try a timer near that."
+}
+
+fn on_water(flown: Flight, day: Day) -> Text? {
+  left = flown.burnout().bottle
+  if flown.setup.water == 0 { return "The air had no water to push against. Pour some in." }
+  if left.water > 0 {
+    aboard = left.milliliters().ceil().to_fixed(0)
+    return "The pressure ran out with {aboard} mL still aboard. Pour less, or pump more."
+  }
+
+  match coach.balance(flown.setup, day) {
+    :too_little_water => "With more water, the same strokes would fly higher."
+    :too_much_water => "With less water, the same strokes would fly higher."
+    :about_right if is_dud(flown) => "The thrust couldn't lift its weight. Pump more."
+    :about_right => none
+  }
+}
+
+fn on_climb(flown: Flight) -> Text? {
+  climb = flown.at(flown.setup.timer_ms()).body.velocity.y
+  if climb <= fast_climb { return none }
+  "The parachute cut short a climb of {climb.to_fixed(0)} m/s. A later timer would fly higher."
+}
+
+fn on_valve(flown: Flight) -> Text? {
+  if flown.at(0).bottle.pressure < bottle.valve_pressure { return none }
+  "The safety valve opened at {words.bar(flown.at(0).bottle)}, and let the extra air out."
+}

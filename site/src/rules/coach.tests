@@ -1,0 +1,23 @@
+fn balance_of(water: Water) -> Balance {
+  balance(Setup { water, strokes: 15, tilt: 0, timer: 30 }, :monday)
+}
+
+// With 15 strokes, these reach 0, 22, 30, 27 and 1 m.
+test "the water is only faulted when another amount would do much better" {
+  expect balance_of(0) == :too_little_water and balance_of(400) == :too_little_water
+  expect balance_of(800) == :about_right and balance_of(1200) == :about_right
+  expect balance_of(1600) == :too_much_water
+}
+
+test "no launch goes above the ceiling for its strokes" (choice: Setup, day: Day) {
+  expect free_peak(choice, day) <= ceiling(choice.strokes, day)
+}
+
+// 40 m takes 19 strokes.
+test "a day is given up only when its highest missing height is out of reach" {
+  dud = Setup { water: 0, strokes: 27, tilt: 0, timer: 30 }
+  var survey = Survey.after(:monday, [dud, dud, dud])
+  expect survey.strokes_left == 19 and out_of_reach(survey) is none
+  expect survey.launch(Setup { ..dud, strokes: 2 })
+  expect out_of_reach(survey) == 40
+}

@@ -1,0 +1,63 @@
+// The panel that briefs the player, commentates on a flight and then goes over it.
+import ../club
+import ../debrief
+import ../paint/pose { Pose }
+import ../rules/coach
+import ../rules/logger
+import ../rules/playback
+import ../rules/survey { Attempt }
+import ../stories
+import ../words
+
+const most_remarks = 3
+
+pub view Report() {
+  <section class="report panel" role="status">
+    if club.played is not none {
+      <h2>{commentary(club.pose)}</h2>
+      <p class="muted">{stories.forecast(club.day)}</p>
+    } else if club.shown is some(attempt) {
+      <Debrief attempt={attempt}/>
+    } else {
+      <Briefing/>
+    }
+  </section>
+}
+
+view Briefing() {
+  <h2>"{club.day.label}: {club.day.title}"</h2>
+  <p>{stories.forecast(club.day)}</p>
+  <p>
+    "When the parachute opens, a logger runs for {logger.logging_ms / 1000} seconds and reads each dashed line that it passes. "
+    <b>"Land between the flags to keep the readings."</b>
+  </p>
+}
+
+view Debrief(attempt: Frozen<Attempt>) {
+  live remarks = debrief.remarks(attempt.flight, club.day)
+  live too_high = coach.out_of_reach(club.survey.value)
+
+  <h2 class.success={not attempt.kept.is_empty()}>{debrief.headline(attempt.value)}</h2>
+  <ul>
+    if @too_high is some(height) {
+      <li class="danger">
+        "{words.strokes(club.survey.strokes_left)} can't reach {height} m. Start over to finish the day."
+      </li>
+    }
+    for remark in @remarks[..min(@remarks.size, most_remarks)] { <li>{remark}</li> }
+  </ul>
+}
+
+fn commentary(pose: Pose) -> Str {
+  if not pose.is_launched { return "Pumping…" }
+  if pose.sample.bottle.is_spent() and pose.sample.body.is_on_ground() {
+    return "It's on the ground."
+  }
+
+  match playback.phase(pose.setup, pose.sample) {
+    :thrust => "The air drives the water out, in slow motion…"
+    :coast => "Coasting…"
+    :logging => "The parachute is open, and the logger is running…"
+    :drift => "Drifting down, in fast forward…"
+  }
+}

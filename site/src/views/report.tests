@@ -1,0 +1,45 @@
+import test_tabs { BrowserTab, css, open_tab, wait }
+import ../helpers { fly, set_up }
+
+with test_tabs
+
+fn heading(tab: BrowserTab) -> Text { tab.texts(css(".report h2")).join("") }
+
+test "the report follows a flight from its briefing to its result" {
+  tab = open_tab("/")
+  tab.set_frame_rate(5)
+  set_up(tab, 800, 20, 0, 32)
+  var said: List<Text> = [heading(tab)]
+  tab.click("Launch")
+  for _ in 0..15 {
+    if said.last() != heading(tab) { said.push(heading(tab)) }
+    wait(1s)
+  }
+
+  expect said.filter(it => it != "It's on the ground.") == [
+    "Monday: Sunshine",
+    "Pumping…",
+    "The air drives the water out, in slow motion…",
+    "Coasting…",
+    "The parachute is open, and the logger is running…",
+    "Drifting down, in fast forward…",
+    "Brought back 30 and 40 m",
+  ]
+}
+
+test "the same flight twice brings back nothing new" {
+  tab = open_tab("/")
+  fly(tab, 800, 20, 0, 32)
+  fly(tab, 800, 20, 0, 32)
+  expect heading(tab) == "Already had 30 and 40 m" and tab.is_visible("2 of 4 read")
+}
+
+test "the report says when the day can no longer be finished" {
+  tab = open_tab("/")
+  fly(tab, 0, 40, 0, 32)
+  fly(tab, 0, 40, 0, 32)
+  expect tab.count(css(".report .danger")) == 0
+  fly(tab, 0, 10, 0, 32)
+  expect tab.texts(css(".report .danger"))
+    == ["10 strokes can't reach 40 m. Start over to finish the day."]
+}
