@@ -45,7 +45,7 @@ canvas { display: block; width: 100%; height: 100%; min-height: 0 }
   height: clamp(640px, 100dvh - 76px, 940px);
 }
 
-.controls { grid-area: controls }
+.controls { grid-area: controls; overflow-y: auto; outline: none }
 
 .field { grid-area: field; position: relative }
 .skip { position: absolute; top: 10px; right: 10px; background: #fff }

@@ -1,4 +1,5 @@
 import icons { Icon }
+import widgets/dialog
 import widgets/tabs
 import ./club
 import ./paint/close_up
@@ -6,9 +7,13 @@ import ./paint/field
 import ./rules/weather { Day }
 import ./views/charts { AirChart, HeightChart, ThrustChart }
 import ./views/controls { Controls }
+import ./views/discovery { Discovery, Stars }
 import ./views/picture { Picture }
 import ./views/report { Report }
 import ./words
+
+// A day's readings are never thrown away without asking.
+claim before club.start_over(_) { dialog.confirm returned true }
 
 view Page() {
   <main class="page light">
@@ -18,13 +23,16 @@ view Page() {
     </header>
     <tabs.Panel id="week" class="board">
       <CloseUp/>
-      <Controls/>
+      <section class="controls panel" tabindex="-1">
+        if club.notebook.is_complete() { <Discovery/> } else { <Controls/> }
+      </section>
       <Field/>
       <Report/>
       <AirChart/>
       <ThrustChart/>
       <HeightChart/>
     </tabs.Panel>
+    <dialog.ConfirmDialog/>
   </main>
 }
 
@@ -36,7 +44,9 @@ view Week() {
     selected={club.day}
     on.select={club.choose_day(value)}
   >
-    view label(day) { {day.label} }
+    view label(day) {
+      {day.label} <Stars count={club.revealed.best_stars(day)}/>
+    }
   </tabs.Tabs>
 }
 

@@ -1,5 +1,5 @@
 import test_tabs { becomes_true, css, open_tab, wait }
-import ./helpers { allowance, fly, set_up }
+import ./helpers { allowance, fly, open_day, set_up }
 
 with test_tabs
 
@@ -7,7 +7,7 @@ test "each day has its own sky" {
   tab = open_tab("/")
   wait(100ms)
   sunny = tab.color_at(css(".field canvas"), 100, 200)
-  tab.click("Friday")
+  open_day(tab, "Friday")
   wait(100ms)
   stormy = tab.color_at(css(".field canvas"), 100, 200)
   expect sunny.b > 230 and stormy.b < 180 and stormy.a == 255
@@ -37,11 +37,11 @@ test "a launch can't take more strokes than are left" {
 test "each day has its own allowance, and a reload comes back to the latest launch" {
   tab = open_tab("/")
   fly(tab, 400, 12, 0, 20)
-  tab.click("Tuesday")
+  open_day(tab, "Tuesday")
   fly(tab, 700, 17, -8, 30)
   tab.reload()
   expect allowance(tab) == "113 of 130 strokes left" and tab.value("Tilt") == "-8"
-  tab.click("Monday")
+  open_day(tab, "Monday")
   expect allowance(tab) == "88 of 100 strokes left" and tab.value("Water") == "400"
 }
 
@@ -63,9 +63,9 @@ test "leaving in mid-air doesn't win the strokes back" {
   if each(true, false) {
     tab.reload()
   } else {
-    tab.click("Tuesday")
+    open_day(tab, "Tuesday")
     expect allowance(tab) == "130 of 130 strokes left" and tab.is_enabled("Launch")
-    tab.click("Monday")
+    open_day(tab, "Monday")
   }
 
   expect allowance(tab) == "88 of 100 strokes left" and tab.is_enabled("Launch")

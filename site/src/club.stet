@@ -1,5 +1,6 @@
 // The page's state: the day, the diary, the next launch and the flight that's on show.
 import storage
+import widgets/dialog
 import ./paint/pose { Pose }
 import ./rules/diary { Diary }
 import ./rules/playback { Cue }
@@ -74,6 +75,26 @@ pub fn launch() {
   if not @saved.change(it => it.launch(today, setup)) { return }
   @before_launch = before
   play()
+}
+
+pub action ask_to_start_over() {
+  skip if running
+
+  today = @day
+  detail = "You'll get all {today.allowance} strokes back, and lose the day's flights and readings. Any stars stay."
+  if await dialog.confirm(
+    "Start {today.label} over?",
+    detail,
+    accept: "Start over",
+    is_destructive: true,
+  ) {
+    start_over(today)
+  }
+}
+
+pub fn start_over(today: Day) {
+  end_show()
+  @saved.change(it => it.start_over(today))
 }
 
 action play() {

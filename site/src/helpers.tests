@@ -23,3 +23,10 @@ pub fn is_painted(tab: BrowserTab, canvas: Str, x: F64, y: F64, color: Int) -> B
 
 // What the picture of the air says to a screen reader.
 pub fn notebook(tab: BrowserTab) -> Text { tab.name_of(css(".air canvas")) }
+
+pub fn open_day(tab: BrowserTab, day: Str) { tab.click(css("[role=tab]", showing: day)) }
+
+// The stars on each day's tab.
+pub fn stars(tab: BrowserTab) -> List<Int> {
+  List.filled_by(5, i => tab.count(css("[role=tab]:nth-child({i + 1}) .earned")))
+}

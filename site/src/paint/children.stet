@@ -1,5 +1,5 @@
 // The science club, who stand well back and throw up their arms when the rocket goes.
-import ./pen { Pen, ink }
+import ./pen { Pen, ink, scatter }
 
 // Where each child stands, with their shirt, skin and hair.
 const members = [
@@ -19,5 +19,16 @@ pub fn draw(pen: Pen, is_cheering: Bool, seconds: F64) {
       pen.disc(0, 2.95, 0.56, hair)
       pen.disc(0.1.copysign(-x), 2.8, 0.46, skin)
     })
+  }
+}
+
+// Each piece is thrown up from the middle of the field, again and again.
+pub fn draw_confetti(pen: Pen, seconds: F64) {
+  colors = ["#e5432e", "#ffb000", "#1e90e8", "#7a5ad6", "#ffffff"]
+  for i in 0..60 {
+    age = (seconds / 2.6 + scatter(i, 12)).floor_mod(1.0)
+    x = (scatter(i, 13) - 0.5) * 44.0 * age
+    y = 3.0 + (8.0 + 14.0 * scatter(i, 14)) * 4.0 * age * (1.0 - age)
+    pen.placed(x, y, () => pen.box(-0.4, -0.2, 0.8, 0.4, colors[i % 5]), turn: age * 12.0 + F64(i))
   }
 }

@@ -28,11 +28,13 @@ pub data Scene {
 
 pub fn paint(pen: Pen, scene: Scene) {
   day = scene.notebook.day
+  is_done = scene.notebook.is_complete()
   camera = Camera(pen.width, pen.height, day)
   camera.in_meters(pen, () => {
     sky.draw(pen, camera, day, scene.seconds)
     schoolyard.draw(pen, camera, day, scene.seconds)
-    children.draw(pen, scene.pose.sample.height() > 0.0, scene.seconds)
+    children.draw(pen, is_done or scene.pose.sample.height() > 0.0, scene.seconds)
+    if is_done { children.draw_confetti(pen, scene.seconds) }
   })
 
   draw_wanted_heights(pen, camera, scene.notebook.value)

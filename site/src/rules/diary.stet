@@ -37,6 +37,18 @@ pub fn Diary.start_over(edit self, day: Day) {
   if edit @entries.get(day.name) is some(entry) { entry.launches.clear() }
 }
 
+// A day that has never been completed has none.
+pub fn Diary.best_stars(self, day: Day) -> Int {
+  @entry(day).best.map(used => stars(day, used)) else 0
+}
+
+// The next day that has never been completed, going round to Monday after Friday.
+pub fn Diary.unfinished_after(self, day: Day) -> Day? {
+  Day.all
+    .filter(it => @entry(it).best is none)
+    .min_by(it => (Int(it) - Int(day) - 1).floor_mod(Day.all.size))
+}
+
 // Two stars are for strokes up to halfway from the par to the whole allowance.
 pub fn stars(day: Day, strokes_used: Int) -> Int {
   if strokes_used <= day.par { return 3 }

@@ -51,4 +51,11 @@ test "a launch that's refused isn't written down" {
   expect diary.entry(:monday).launches == [dud, dud]
 }
 
+test "the next day skips those that are done, and goes round the week" {
+  var diary = Diary {}
+  for day in [Day.monday, Day.wednesday, Day.friday] { play(edit diary, day, solution(day)) }
+  expect diary.unfinished_after(:tuesday) == some(:thursday)
+  expect diary.unfinished_after(:friday) == some(:tuesday)
+}
+
 expect [45, 46, 72, 73, 100].map(used => stars(:monday, used)) == [3, 2, 2, 1, 1]

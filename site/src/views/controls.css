@@ -1,4 +1,4 @@
-.controls { display: flex; flex-direction: column; gap: 12px; padding: 14px 16px 16px }
+form { display: flex; height: 100%; flex-direction: column; gap: 12px; padding: 14px 16px 16px }
 
 .sliders { display: grid; flex: 1; gap: 8px 16px; align-content: space-around }
 
@@ -10,10 +10,12 @@
   input { width: 100%; margin: 0 }
 }
 
-.allowance p { margin: 0 0 4px }
+.allowance { display: grid; grid-template-columns: 1fr auto; align-items: baseline; gap: 4px }
+.allowance p { margin: 0; white-space: nowrap }
+.allowance .link { font-size: 0.9rem }
 .allowance b { font-size: 1.3rem }
 
-.bar { display: flex; height: 10px; overflow: hidden; border-radius: 5px; background: #e6e9ee }
+.bar { grid-column: 1 / -1; display: flex; height: 10px; overflow: hidden; border-radius: 5px; background: #e6e9ee }
 .bar div { transition: width 0.25s }
 .spare { background: var(--primary) }
 .cost { background: repeating-linear-gradient(120deg, #e5532e 0 4px, #ffb59c 4px 7px) }

@@ -6,7 +6,7 @@ import ../rules/setup { Setup }
 import ../words
 
 pub view Controls() {
-  <form class="controls panel" on.submit={club.launch()}>
+  <form on.submit={club.launch()}>
     <Sliders next={club.next}/>
     <Allowance/>
     <LaunchButton/>
@@ -80,6 +80,9 @@ view Allowance() {
 
   <div class="allowance">
     <p><b>{left}</b>" of {club.day.allowance} strokes left"</p>
+    if not club.survey.attempts.is_empty() {
+      <button type="button" class="link" on.click={club.ask_to_start_over()}>"Start over"</button>
+    }
     <div class="bar">
       <div class="spare" style.width="{F64(left - cost) * percent}%"></div>
       <div class="cost" style.width="{F64(cost) * percent}%"></div>
@@ -99,7 +102,6 @@ view LaunchButton() {
 fn why_not() -> Text? {
   left = club.survey.strokes_left
   if club.is_in_air { return "Stand clear!" }
-  if club.survey.is_complete() { return "Every height is read" }
   if left == 0 { return "No strokes left" }
   if club.next.strokes > left { return "Only {words.strokes(left)} left" }
   none

@@ -1,0 +1,30 @@
+.discovery {
+  display: flex;
+  flex-direction: column;
+  gap: 8px;
+  min-height: 100%;
+  padding: 12px 18px 16px;
+  text-align: center;
+  line-height: 1.45;
+
+  p { margin: 0 }
+  h2 { margin-top: 8px; font-size: 1.25rem; line-height: 1.2 }
+  .stars { font-size: 3rem }
+  .score { color: var(--muted-foreground) }
+  footer { display: grid; gap: 8px; margin-top: auto; padding-top: 4px }
+  .primary { min-height: 44px; font-size: 1.1rem; font-weight: 700 }
+}
+
+.stars { color: #d3d0c4; line-height: 1; white-space: nowrap }
+.earned { color: #f0a000 }
+
+@media (prefers-reduced-motion: no-preference) {
+  .discovery .earned { display: inline-block; animation: pop 0.5s backwards }
+  .discovery .earned:nth-child(2) { animation-delay: 0.2s }
+  .discovery .earned:nth-child(3) { animation-delay: 0.4s }
+}
+
+@keyframes pop {
+  from { scale: 0; rotate: -90deg }
+  70% { scale: 1.3 }
+}
