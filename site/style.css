@@ -82,3 +82,6 @@ canvas { display: block; width: 100%; height: 100%; min-height: 0 }
 .thrust { grid-area: thrust }
 .height { grid-area: height }
 .thrust canvas, .height canvas { cursor: crosshair; touch-action: pan-y }
+
+.logbook { margin-top: 12px; padding: 12px 16px }
+.logbook h2 { margin-bottom: 6px }

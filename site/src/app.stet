@@ -8,6 +8,7 @@ import ./rules/weather { Day }
 import ./views/charts { AirChart, HeightChart, ThrustChart }
 import ./views/controls { Controls }
 import ./views/discovery { Discovery, Stars }
+import ./views/logbook { Logbook }
 import ./views/picture { Picture }
 import ./views/report { Report }
 import ./words
@@ -32,6 +33,7 @@ view Page() {
       <ThrustChart/>
       <HeightChart/>
     </tabs.Panel>
+    <Logbook/>
     <dialog.ConfirmDialog/>
   </main>
 }
@@ -59,7 +61,7 @@ view Field() {
     seconds: club.breeze_seconds,
   }
 
-  <section class="field panel">
+  <section id="field" class="field panel">
     <Picture
       label="The school field on {club.day.label}"
       subject={@scene}

@@ -1,5 +1,5 @@
 import test_tabs { becomes_true, css, open_tab, wait }
-import ./helpers { allowance, fly, open_day, set_up }
+import ./helpers { allowance, fly, open_day, set_up, slider }
 
 with test_tabs
 
@@ -28,7 +28,7 @@ test "a launch can't take more strokes than are left" {
   expect allowance(tab) == "20 of 100 strokes left"
   set_up(tab, 0, 21, 0, 30)
   expect tab.is_disabled("Only 20 strokes left")
-  tab.press_in("Water", "enter")
+  tab.press_in(slider("Water"), "enter")
   expect allowance(tab) == "20 of 100 strokes left"
   fly(tab, 0, 20, 0, 30)
   expect allowance(tab) == "0 of 100 strokes left" and tab.is_disabled("No strokes left")
@@ -40,9 +40,9 @@ test "each day has its own allowance, and a reload comes back to the latest laun
   open_day(tab, "Tuesday")
   fly(tab, 700, 17, -8, 30)
   tab.reload()
-  expect allowance(tab) == "113 of 130 strokes left" and tab.value("Tilt") == "-8"
+  expect allowance(tab) == "113 of 130 strokes left" and tab.value(slider("Tilt")) == "-8"
   open_day(tab, "Monday")
-  expect allowance(tab) == "88 of 100 strokes left" and tab.value("Water") == "400"
+  expect allowance(tab) == "88 of 100 strokes left" and tab.value(slider("Water")) == "400"
 }
 
 test "a flight plays to its end by itself, and a second press in mid-air launches nothing" {
@@ -50,7 +50,7 @@ test "a flight plays to its end by itself, and a second press in mid-air launche
   tab.set_frame_rate(5)
   tab.double_click("Launch")
   wait(3s)
-  tab.press_in("Water", "enter")
+  tab.press_in(slider("Water"), "enter")
   expect tab.is_disabled("Stand clear!")
   expect becomes_true(15s, () => tab.is_visible("Launch"))
   expect allowance(tab) == "88 of 100 strokes left" and not tab.is_visible("Skip to the landing")

@@ -13,7 +13,7 @@ const first_setup = Setup { water: 400, strokes: 12, tilt: 0, timer: 20 }
 // A hidden tab gets no frames, so a longer gap than this counts as this long.
 const longest_frame_ms = 250.0
 
-live saved = storage.slot("diary", Diary {}, on.outside_change: end_show())
+live saved = storage.slot("diary", Diary {}, on.outside_change: show_latest())
 
 pub var day = @saved.value.latest_day
 pub var next = latest_setup(@saved.value.latest_day)
@@ -21,6 +21,9 @@ pub var next = latest_setup(@saved.value.latest_day)
 // A launch is saved at once, so that leaving in mid-air can't win its strokes back. Until the
 // rocket lands, the page goes on showing the readings and the stars from this earlier diary.
 var before_launch: Diary? = none
+
+// The flight that was picked from the logbook. Otherwise the latest one is on show.
+var picked: Int? = none
 
 // Where the show has got to, or none if nothing is playing.
 pub var played: Cue? = none
@@ -38,7 +41,8 @@ pub live revealed = @before_launch else @saved.value
 pub live survey = Frozen.of(@saved.value.survey(@day))
 pub live notebook = if @is_in_air { Frozen.of(@revealed.survey(@day)) } else { @survey }
 
-pub live shown = @survey.attempts.last().map(attempt => Frozen.of(attempt))
+pub live shown_index = @picked else (@survey.attempts.size - 1)
+pub live shown = @survey.attempts.get(@shown_index).map(attempt => Frozen.of(attempt))
 
 // The moment that's in the pictures, or none for the rocket that's waiting on the stand.
 pub live cue: Cue? = if @played is none and @inspected_ms is some(ms) {
@@ -56,7 +60,7 @@ fn latest_setup(of: Day) -> Setup { @saved.value.entry(of).launches.last() else 
 
 pub fn choose_day(chosen: Day) {
   if chosen == @day { return }
-  end_show()
+  show_latest()
   @day = chosen
   @next = latest_setup(chosen)
 }
@@ -73,7 +77,14 @@ pub fn launch() {
   if @is_in_air { return }
   (today, setup, before) = (@day, @next, @saved.value)
   if not @saved.change(it => it.launch(today, setup)) { return }
+  show_latest()
   @before_launch = before
+  play()
+}
+
+pub fn replay(index: Int) {
+  if @is_in_air { return }
+  @picked = index
   play()
 }
 
@@ -93,7 +104,7 @@ pub action ask_to_start_over() {
 }
 
 pub fn start_over(today: Day) {
-  end_show()
+  show_latest()
   @saved.change(it => it.start_over(today))
 }
 
@@ -101,6 +112,7 @@ action play() {
   restart if running
 
   attempt = @shown else return
+  Window.scroll_into_view("field")
   var elapsed = 0.0
   @played = playback.cue_at(attempt.flight, elapsed)
   var last_frame = await Window.next_frame()
@@ -119,6 +131,11 @@ pub fn end_show() {
   @inspected_ms = none
   @played = none
   @before_launch = none
+}
+
+fn show_latest() {
+  end_show()
+  @picked = none
 }
 
 task blow {

@@ -1,10 +1,12 @@
 import test_tabs { BrowserTab, css }
 
+pub fn slider(name: Str) -> Text { css("input[aria-label='{name}']") }
+
 pub fn set_up(tab: BrowserTab, water: Int, strokes: Int, tilt: Int, timer: Int) {
-  tab.type("Water", "{water}")
-  tab.type("Pump strokes", "{strokes}")
-  tab.type("Tilt", "{tilt}")
-  tab.type("Parachute timer", "{timer}")
+  tab.type(slider("Water"), "{water}")
+  tab.type(slider("Pump strokes"), "{strokes}")
+  tab.type(slider("Tilt"), "{tilt}")
+  tab.type(slider("Parachute timer"), "{timer}")
 }
 
 pub fn fly(tab: BrowserTab, water: Int, strokes: Int, tilt: Int, timer: Int) {

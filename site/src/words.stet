@@ -10,6 +10,11 @@ pub fn side(x: F64) -> Str {
   if x < 0.0 { "left" } else { "right" }
 }
 
+// This rounds outward, so that a landing just past the fence isn't said to be on it.
+pub fn landing(x: F64) -> Text {
+  if x.abs() < 0.5 { "at the stand" } else { "{x.abs().ceil().to_fixed(0)} m {side(x)}" }
+}
+
 pub fn tilt(degrees: Int) -> Text {
   if degrees == 0 { "upright" } else { "{degrees.abs()}° {side(F64(degrees))}" }
 }
@@ -28,3 +33,4 @@ pub fn heights(all: [Int]) -> Text {
 
 expect heights([10]) == "10 m" and heights([10, 20, 30]) == "10, 20 and 30 m"
 expect meters(29.97) == "29.9 m"
+expect [0.2, -25.01].map(x => landing(x)) == ["at the stand", "26 m left"]

@@ -37,6 +37,7 @@ view Debrief(attempt: Frozen<Attempt>) {
   live remarks = debrief.remarks(attempt.flight, club.day)
   live too_high = coach.out_of_reach(club.survey.value)
 
+  <small class="muted">"Flight {club.shown_index + 1}"</small>
   <h2 class.success={not attempt.kept.is_empty()}>{debrief.headline(attempt.value)}</h2>
   <ul>
     if @too_high is some(height) {
