@@ -73,15 +73,54 @@ canvas { display: block; width: 100%; height: 100%; min-height: 0 }
   grid-template-rows: auto minmax(0, 1fr);
   margin: 0;
 
-  figcaption { padding: 10px 14px 0; color: inherit; font-size: 1rem; text-align: left }
-  figcaption span { color: var(--muted-foreground); font-size: 0.92rem; font-variant-numeric: tabular-nums }
+  figcaption { padding: 10px 14px 0; color: inherit; font-size: inherit; text-align: left }
+  figcaption span { color: var(--muted-foreground); font-variant-numeric: tabular-nums }
 }
 
 .air { grid-area: air; position: relative; grid-template-rows: minmax(0, 1fr) }
-.air figcaption { position: absolute; inset: 0 0 auto; display: flex; justify-content: space-between }
+.air figcaption { position: absolute; inset: 0 0 auto; display: flex; justify-content: space-between; align-items: baseline }
 .thrust { grid-area: thrust }
 .height { grid-area: height }
 .thrust canvas, .height canvas { cursor: crosshair; touch-action: pan-y }
 
 .logbook { margin-top: 12px; padding: 12px 16px }
 .logbook h2 { margin-bottom: 6px }
+
+/* On a tablet, the controls sit beside the field and everything else goes below. */
+@media (max-width: 1120px) {
+  .board {
+    grid-template:
+      "close-up field" 170px
+      "controls field" 380px
+      "air      debrief" minmax(150px, auto)
+      "air      thrust" 180px
+      "air      height" 200px
+      / 300px minmax(0, 1fr);
+    height: auto;
+  }
+}
+
+/* On a phone, the close-up is an inset, so that the field and the controls share one screen. */
+@media (max-width: 700px) {
+  .page { padding: 0 8px 24px }
+  .masthead h1 { font-size: 1.15rem }
+
+  .masthead [role="tablist"] { width: 100%; gap: 0; justify-content: space-between }
+  .masthead [role="tab"] { flex-direction: column; gap: 0; padding: 4px; font-size: 13px }
+
+  .board {
+    grid-template:
+      "field" clamp(300px, 46svh, 460px)
+      "controls" auto
+      "debrief" minmax(150px, auto)
+      "air" 400px
+      "thrust" 190px
+      "height" 210px
+      / minmax(0, 1fr);
+    gap: 8px;
+  }
+
+  .close-up { grid-area: field; z-index: 1; place-self: start end; width: 92px; height: 92px; margin: 8px }
+  .close-up p { display: none }
+  .skip { top: auto; bottom: 6px; right: 6px }
+}

@@ -98,3 +98,13 @@ test "the close-up shows the water that's poured, and the pressure rising as it'
   wait(500ms)
   expect tab.texts(css(".close-up p")) == ["1500 mL at 2.0 bar"]
 }
+
+test "the page fits a phone, a tablet and a laptop, with the field and Launch on one screen" {
+  (width, height) = each((390, 800), (820, 1100), (1280, 720))
+  tab = open_tab("/")
+  tab.resize(width, height)
+  launch = tab.bounding_box("Launch")
+  expect launch.y + launch.height <= F64(height) and tab.bounding_box(css(".field")).y >= 0.0
+  fly(tab, 1300, 40, 10, 25)
+  expect not tab.overflows_horizontally(css("html"))
+}

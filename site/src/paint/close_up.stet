@@ -15,11 +15,13 @@ pub fn paint(pen: Pen, pose: Pose, day: Day) {
   look = sky.colors(day)
   pen.blend(0, 0, pen.width, pen.height, [look.middle, look.horizon])
 
-  // The camera pulls back to fit the parachute, and turns about the middle of the rocket.
+  // The camera starts on the stand and the pump, moves to the middle of the rocket as that leaves
+  // them, and pulls back to fit the parachute.
   scale = min(pen.height, pen.width) / (1.62 + 1.1 * pose.canopy())
   middle = 0.5 + 0.4 * pose.canopy()
   position = pose.sample.body.position * units_per_meter
-  x = pen.width / 2.0 - (middle * pose.lean().sin() - 0.12) * scale
+  gone = min(position.length() / 2.0, 1.0)
+  x = pen.width / 2.0 + (0.1 * (1.0 - gone) - middle * pose.lean().sin() * gone) * scale
   y = pen.height / 2.0 + (rocket.clearance + middle * pose.lean().cos() - 0.04) * scale
   pen.placed(x, y, scale: scale, is_flipped: true, draw: () => {
     draw_specks(pen, position.x, position.y)

@@ -1,8 +1,8 @@
 // The frame of a graph against time: its axes, and where a value falls between them.
 import ./pen { Pen }
 
-const left = 34.0
-const right = 16.0
+const left = 38.0
+const right = 20.0
 const top = 12.0
 const bottom = 24.0
 
@@ -43,7 +43,7 @@ pub fn Plot.draw_axes(self, pen: Pen) {
   for i in 0..=@time.steps {
     seconds = @time.step * F64(i)
     unit = if i == @time.steps { " s" } else { "" }
-    pen.text(short(seconds) + unit, min(@x(seconds), @width - 20.0), @height - 12.0, label_gray)
+    pen.text(short(seconds) + unit, @x(seconds), @height - 12.0, label_gray)
   }
 }
 

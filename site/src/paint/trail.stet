@@ -19,7 +19,11 @@ pub fn draw(pen: Pen, camera: Camera, attempt: Attempt, until_ms: Int) {
     match stretch.phase {
       :thrust => pen.line(stretch.points, water_blue, 4)
       :logging => pen.line(stretch.points, logging_amber, 5)
-      :coast | :drift => pen.line(stretch.points, "#1f3148aa", 2, dashes: [1.0, 6.0])
+      :coast | :drift => {
+        // The white under the dots keeps them visible on a dark sky.
+        pen.line(stretch.points, "#ffffffaa", 4.5, dashes: [0.5, 7.0])
+        pen.line(stretch.points, ink, 2, dashes: [0.5, 7.0])
+      }
     }
   }
 

@@ -8,7 +8,7 @@ fn captions(tab: BrowserTab) -> List<Text> { tab.texts(css(".thrust span, .heigh
 // The pixel that's these fractions of the way along a graph's two axes.
 fn pixel(tab: BrowserTab, canvas: Str, across: F64, up: F64) -> (F64, F64) {
   box = tab.bounding_box(css(canvas))
-  (34.0 + (box.width - 50.0) * across, box.height - 24.0 - (box.height - 36.0) * up)
+  (38.0 + (box.width - 58.0) * across, box.height - 24.0 - (box.height - 36.0) * up)
 }
 
 test "the captions say what ended the thrust, and where the flight peaked" {

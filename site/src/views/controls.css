@@ -23,3 +23,10 @@ form { display: flex; height: 100%; flex-direction: column; gap: 12px; padding: 
 .launch { width: 100%; min-height: 48px; font-size: 1.15rem; font-weight: 700 }
 .launch.primary:not([aria-disabled="true"]) { background: #d9431f; border-color: #d9431f; box-shadow: 0 3px 0 #9e2d12 }
 .launch.primary:not([aria-disabled="true"]):hover { background: #c73a18 }
+
+@media (max-width: 700px) {
+  form { gap: 8px; padding: 10px 12px 14px }
+  .sliders { grid-template-columns: repeat(2, minmax(0, 1fr)) }
+  .slider span { flex-wrap: wrap; gap: 0 6px }
+  .slider b { width: 100% }
+}

@@ -28,8 +28,9 @@ view Briefing() {
   <h2>"{club.day.label}: {club.day.title}"</h2>
   <p>{stories.forecast(club.day)}</p>
   <p>
-    "When the parachute opens, a logger runs for {logger.logging_ms / 1000} seconds and reads each dashed line that it passes. "
-    <b>"Land between the flags to keep the readings."</b>
+    "The club wants the temperature at each dashed line. The rocket logs the lines that it passes "
+    "in the {logger.logging_ms / 1000} seconds after its parachute opens. "
+    <b>"Land inside the fence to keep them."</b>
   </p>
 }
 
