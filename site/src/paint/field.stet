@@ -29,9 +29,12 @@ pub data Scene {
 pub fn paint(pen: Pen, scene: Scene) {
   day = scene.notebook.day
   is_done = scene.notebook.is_complete()
-  camera = Camera(pen.width, pen.height, day)
+
+  // The sky is far away, so it stays put when the camera follows the rocket.
+  centered = Camera(pen.width, pen.height, day)
+  centered.in_meters(pen, () => sky.draw(pen, centered, day, scene.seconds))
+  camera = centered.following(scene.pose.sample.body.position.x)
   camera.in_meters(pen, () => {
-    sky.draw(pen, camera, day, scene.seconds)
     schoolyard.draw(pen, camera, day, scene.seconds)
     children.draw(pen, is_done or scene.pose.sample.height() > 0.0, scene.seconds)
     if is_done { children.draw_confetti(pen, scene.seconds) }
@@ -69,18 +72,14 @@ fn draw_rocket(pen: Pen, camera: Camera, pose: Pose) {
   tilt = F64(pose.setup.tilt).to_radians()
   nozzle = drawn_nozzle(pose)
   camera.in_meters(pen, () => {
+    pen.clip(-camera.reach(), 0, camera.reach() * 2.0, camera.ceiling())
     if not pose.is_launched { draw_aim(pen, tilt) }
     pen.placed(0, 0, () => rocket.draw_stand(pen, tilt), scale: rocket_length)
     pen.placed(nozzle.x, nozzle.y, () => rocket.draw(pen, pose), scale: rocket_length)
   })
 
-  // A rocket that's out of the picture gets a label at the edge.
-  y = camera.y(position.y).clamp(16.0, max(camera.ground_y, 16.0))
   if position.y > camera.ceiling() {
-    pen.tag("↑ {words.meters(position.y)} up", camera.x(position.x), y, "#fff")
-  } else if position.x.abs() > camera.reach() {
-    away = "{words.meters(position.x.abs())} to the {words.side(position.x)}"
-    pen.tag(away, camera.x(position.x), y, "#fff")
+    pen.tag("↑ {words.meters(position.y)}", camera.x(position.x), 16, "#fff")
   }
 }
 

@@ -46,6 +46,13 @@ pub fn Pen.line(self, points: [(F64, F64)], color: Str, width: F64, dashes: [F64
   @stroke(color, width, dashes)
 }
 
+// Keeps whatever is drawn next inside a box, until the `placed` that this is in ends.
+pub fn Pen.clip(self, x: F64, y: F64, width: F64, height: F64) {
+  @context.begin_path()
+  @context.rect(x, y, width, height)
+  @context.clip()
+}
+
 pub fn Pen.trace(self, points: [(F64, F64)]) {
   @context.begin_path()
   for (x, y) in points { @context.line_to(x, y) }

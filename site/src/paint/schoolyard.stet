@@ -8,7 +8,7 @@ import ./sky
 pub fn draw(pen: Pen, camera: Camera, day: Day, seconds: F64) {
   wind = day.wind_at(6.0)
   draw_hills(pen, camera.reach(), sky.colors(day).hills)
-  for i in 0..(camera.reach() / 16.0).to_int_clamped(1, 12) {
+  for i in 0..(camera.reach() / 17.0).to_int_clamped(1, 20) {
     for side in [-1.0, 1.0] {
       x = side * (fence + 9.0 + F64(i) * 17.0)
       pen.placed(x, 0, () => draw_house(pen, i + if side < 0.0 { 0 } else { 2 }))
@@ -28,8 +28,9 @@ pub fn draw(pen: Pen, camera: Camera, day: Day, seconds: F64) {
 fn draw_hills(pen: Pen, reach: F64, color: Str) {
   for (rise, shift, opacity) in [(9.0, 0.0, "77"), (5.0, 2.4, "ff")] {
     var ridge: List<(F64, F64)> = [(reach, 0.0), (-reach, 0.0)]
-    for i in 0..=48 {
-      x = reach * (F64(i) / 24.0 - 1.0)
+    steps = (reach / 2.0).ceil().to_int_clamped(0, 200)
+    for i in -steps..=steps {
+      x = F64(i) * 2.0
       ridge.push((x, rise + 2.6 * (x / 13.0 + shift).sin() + (x / 5.3).sin() * 0.7))
     }
 
