@@ -124,3 +124,4 @@ canvas { display: block; width: 100%; height: 100%; min-height: 0 }
   .close-up p { display: none }
   .skip { top: auto; bottom: 6px; right: 6px }
 }
+.logbook td:nth-last-child(2) { white-space: normal }
