@@ -103,9 +103,10 @@ canvas { display: block; width: 100%; height: 100%; min-height: 0 }
 /* On a phone, the close-up is an inset, so that the field and the controls share one screen. */
 @media (max-width: 700px) {
   .page { padding: 0 8px 24px }
+  .masthead { gap: 0; padding: 4px 0 8px }
   .masthead h1 { font-size: 1.15rem }
 
-  .masthead [role="tablist"] { width: 100%; gap: 0; justify-content: space-between }
+  .masthead [role="tablist"] { order: 1; width: 100%; gap: 0; justify-content: space-between }
   .masthead [role="tab"] { flex-direction: column; gap: 0; padding: 4px; font-size: 13px }
 
   .board {

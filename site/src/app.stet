@@ -5,6 +5,7 @@ import ./club
 import ./paint/close_up
 import ./paint/field
 import ./rules/weather { Day }
+import ./sound
 import ./views/charts { AirChart, HeightChart, ThrustChart }
 import ./views/controls { Controls }
 import ./views/discovery { Discovery, Stars }
@@ -21,6 +22,14 @@ view Page() {
     <header class="masthead">
       <h1>"The Schoolyard Water Rocket"</h1>
       <Week/>
+      <button
+        class="icon ghost mute"
+        aria-label="Sound"
+        aria-pressed={not sound.is_muted}
+        on.click={sound.toggle()}
+      >
+        <Icon name={if sound.is_muted { icons.volume_x } else { icons.volume_2 }}/>
+      </button>
     </header>
     <tabs.Panel id="week" class="board">
       <CloseUp/>

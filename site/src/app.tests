@@ -108,3 +108,11 @@ test "the page fits a phone, a tablet and a laptop, with the field and Launch on
   fly(tab, 1300, 40, 10, 25)
   expect not tab.overflows_horizontally(css("html"))
 }
+
+test "the sound stays off once it's been turned off" {
+  tab = open_tab("/")
+  expect tab.attribute("Sound", "aria-pressed") == "true"
+  tab.click("Sound")
+  tab.reload()
+  expect tab.attribute("Sound", "aria-pressed") == "false"
+}

@@ -3,9 +3,11 @@ import storage
 import widgets/dialog
 import ./paint/pose { Pose }
 import ./rules/diary { Diary }
+import ./rules/noises
 import ./rules/playback { Cue }
 import ./rules/setup { Setup }
 import ./rules/weather { Day }
+import ./sound
 
 // This brings back a reading on Monday, and leaves plenty to improve on.
 const first_setup = Setup { water: 400, strokes: 12, tilt: 0, timer: 20 }
@@ -116,11 +118,12 @@ action play() {
   var elapsed = 0.0
   @played = playback.cue_at(attempt.flight, elapsed)
   var last_frame = await Window.next_frame()
-  while @played is not none {
+  while @played is some(before) {
     now = await Window.next_frame()
     elapsed += min(now - last_frame, longest_frame_ms)
     last_frame = now
     @played = playback.cue_at(attempt.flight, elapsed)
+    for noise in noises.between(attempt.value, before, @played else before) { sound.play(noise) }
   }
 
   @before_launch = none

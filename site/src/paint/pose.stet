@@ -17,9 +17,7 @@ pub fn Pose.at(flown: Flight, cue: Cue) -> Pose {
       var pose = Pose.waiting(flown.setup)
       so_far = strokes.ceil().to_int_clamped(1, flown.setup.strokes)
       pose.sample.bottle = Bottle.pumped(flown.setup.water, so_far)
-
-      // The handle is shown at a third of its speed, which would otherwise be a blur.
-      pose.handle = (1.0 + (strokes * tau / 3.0).cos()) / 2.0
+      pose.handle = (1.0 + (strokes * tau / playback.strokes_per_push).cos()) / 2.0
       pose
     }
   }

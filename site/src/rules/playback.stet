@@ -11,6 +11,9 @@ const ms_per_stroke = 110.0
 const longest_pumping_ms = 1600.0
 const rest_ms = 500.0
 
+// The pump's handle is shown going down once for this many strokes, or it would be a blur.
+pub const strokes_per_push = 3.0
+
 // A point in the show: some strokes into the pumping, or some milliseconds into the flight.
 pub type Cue = pumping(strokes: F64) | flying(ms: Int)
 
