@@ -116,3 +116,29 @@ test "the sound stays off once it's been turned off" {
   tab.reload()
   expect tab.attribute("Sound", "aria-pressed") == "false"
 }
+
+test "a browser that can't save still plays" {
+  tab = open_tab("/")
+  tab.set_storage_full(true)
+  fly(tab, 800, 20, 0, 32)
+  fly(tab, 400, 12, 0, 20)
+  expect allowance(tab) == "68 of 100 strokes left" and tab.is_visible("3 of 4 read")
+}
+
+test "a saved diary that overspends or can't be read doesn't break the allowance" {
+  dud = `{"water":0,"strokes":40,"tilt":0,"timer":30}`
+  refund = `{"water":0,"strokes":-40,"tilt":0,"timer":30}`
+  (launches, left) = each(([dud, dud, dud], 20), ([dud, dud, refund], 100))
+  tab = open_tab("/")
+  tab.store(:local, "diary", `{"entries":{"monday":{"launches":[` + launches.join(",") + "]}}}")
+  tab.reload()
+  expect allowance(tab) == "{left} of 100 strokes left"
+}
+
+test "nothing panics under random clicks and keys" {
+  set_time_limit(2m)
+  tab = open_tab("/")
+  tab.set_frame_rate(2)
+  fly(tab, 800, 20, 0, 32)
+  tab.run_random_steps(80)
+}

@@ -75,7 +75,11 @@ pub fn canopy(setup: Setup, ms: Int) -> F64 {
   (F64(ms - setup.timer_ms()) / unfolding_ms).clamp(0.0, 1.0)
 }
 
-pub fn Flight.landing(self) -> read Sample { @samples[@samples.size - 1] }
+pub fn Flight.landing(self) -> read Sample {
+  claim result.height() == 0.0 and @samples.last() is some(last) and identical(result, last)
+
+  @samples[@samples.size - 1]
+}
 
 pub fn Flight.peak(self) -> Sample { @samples.max_by(sample => sample.height()) else @landing() }
 

@@ -69,13 +69,20 @@ pub fn Survey.launch(edit self, setup: Setup) -> Bool {
   true
 }
 
+// Whether one and the same flight both reached this height and landed inside the fence.
+pub spec fn Survey.has_earned(self, height: Int) -> Bool {
+  any attempt in @attempts { logger.reaches(attempt.flight, height) and lands_inside(attempt.flight) }
+}
+
 pub fn Survey.has_reading(self, height: Int) -> Bool {
+  claim if result { @has_earned(height) }
+
   @attempts.any(attempt => attempt.kept.any(reading => reading.height == height))
 }
 
 // The notebook, from the lowest reading up.
 pub fn Survey.readings(self) -> List<Reading> {
-  claim every reading in result { @has_reading(reading.height) }
+  claim every reading in result { @has_earned(reading.height) }
 
   @attempts.flat_map(attempt => attempt.kept).sorted_by(reading => reading.height)
 }
