@@ -47,7 +47,7 @@ canvas { display: block; width: 100%; height: 100%; min-height: 0 }
 
 .controls { grid-area: controls; overflow-y: auto; outline: none }
 
-.field { grid-area: field; position: relative }
+.field { grid-area: field; position: relative; outline: none }
 .skip { position: absolute; top: 10px; right: 10px; background: #fff }
 
 .close-up {

@@ -23,7 +23,7 @@ view Page() {
       <h1>"The Schoolyard Water Rocket"</h1>
       <Week/>
       <button
-        class="icon ghost mute"
+        class="icon ghost"
         aria-label="Sound"
         aria-pressed={not sound.is_muted}
         on.click={sound.toggle()}
@@ -70,7 +70,7 @@ view Field() {
     seconds: club.breeze_seconds,
   }
 
-  <section id="field" class="field panel">
+  <section id="field" class="field panel" tabindex="-1">
     <Picture
       label="The school field on {club.day.label}"
       subject={@scene}

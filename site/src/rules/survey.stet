@@ -71,7 +71,9 @@ pub fn Survey.launch(edit self, setup: Setup) -> Bool {
 
 // Whether one and the same flight both reached this height and landed inside the fence.
 pub spec fn Survey.has_earned(self, height: Int) -> Bool {
-  any attempt in @attempts { logger.reaches(attempt.flight, height) and lands_inside(attempt.flight) }
+  any attempt in @attempts {
+    logger.reaches(attempt.flight, height) and lands_inside(attempt.flight)
+  }
 }
 
 pub fn Survey.has_reading(self, height: Int) -> Bool {
