@@ -12,10 +12,15 @@ import ../words
 const most_remarks = 3
 
 pub view Report() {
+  live logged = logged_so_far()
+
   <section class="report panel" role="status">
     if club.played is not none {
       <h2>{commentary(club.pose)}</h2>
       <p class="muted">{stories.forecast(club.day)}</p>
+      if not @logged.is_empty() {
+        <p class="logged"><b>"Logged so far: {words.heights(@logged)}"</b></p>
+      }
     } else if club.shown is some(attempt) {
       <Debrief attempt={attempt}/>
     } else {
@@ -48,6 +53,12 @@ view Debrief(attempt: Frozen<Attempt>) {
     }
     for remark in @remarks[..min(@remarks.size, most_remarks)] { <li>{remark}</li> }
   </ul>
+}
+
+fn logged_so_far() -> List<Int> {
+  attempt = club.shown else return []
+  seen_ms = playback.seen_ms(attempt.flight, club.played)
+  attempt.taken.filter(reading => reading.ms <= seen_ms).map(reading => reading.height)
 }
 
 fn commentary(pose: Pose) -> Str {

@@ -43,3 +43,16 @@ test "the report says when the day can no longer be finished" {
   expect tab.texts(css(".report .danger"))
     == ["10 strokes can't reach 40 m. Start over to finish the day."]
 }
+
+test "each height is called out as the rocket passes it" {
+  tab = open_tab("/")
+  tab.set_frame_rate(5)
+  set_up(tab, 800, 20, 0, 32)
+  tab.click("Launch")
+  wait(6s)
+  expect tab.count(css(".logged")) == 0
+  wait(2s)
+  expect tab.texts(css(".logged")) == ["Logged so far: 40 m"]
+  wait(2500ms)
+  expect tab.texts(css(".logged")) == ["Logged so far: 30 and 40 m"]
+}
