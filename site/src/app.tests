@@ -142,3 +142,12 @@ test "nothing panics under random clicks and keys" {
   fly(tab, 800, 20, 0, 32)
   tab.run_random_steps(80)
 }
+
+test "the allowance's bar shows what the next launch would cost, and what that would leave" {
+  tab = open_tab("/")
+  fly(tab, 0, 30, 0, 30)
+  set_up(tab, 0, 25, 0, 30)
+  expect tab.has_text(css(".allowance p"), "70 of 100")
+  expect tab.attribute(css(".spare"), "style") == "width: 45%;"
+  expect tab.attribute(css(".cost"), "style") == "width: 25%;"
+}

@@ -42,3 +42,12 @@ test "the camera stays still for a rocket in the field, and follows one that lea
   expect centered.following(25) == centered
   expect centered.following(-120).x(-120) == 120.0 and centered.following(120).x(120) == 880.0
 }
+
+test "only the heights that have been read get a green label" with test_tabs {
+  tab = open_tab("/")
+  fly(tab, 800, 20, 0, 32)
+  wait(100ms)
+  rows = [10.0, 20.0, 30.0, 40.0].map(height => pixel(tab, 0, height).1)
+  expect rows.map(y => is_painted(tab, ".field canvas", 10, y, 0x14663a))
+    == [false, false, true, true]
+}

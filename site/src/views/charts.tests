@@ -88,3 +88,22 @@ test "a reading colors its own layer, and is plotted at its temperature" {
   expect is_painted(tab, ".air canvas", box.width - 14.0, at_30, 0xaeccdc)
   expect is_painted(tab, ".air canvas", 66.0 + (box.width - 92.0) / 4.0, at_30, 0xffffff)
 }
+
+test "the weight line falls with the water, and each reading is a dot on the height graph" {
+  tab = open_tab("/")
+  fly(tab, 800, 20, 0, 32)
+  wait(100ms)
+
+  // By 0.6 s only 50 mL are left, so 9 N have become 1.7 N. The line is dashed, so look along it.
+  for (newtons, is_drawn) in [(1.7, true), (9.0, false)] {
+    (x, y) = pixel(tab, ".thrust canvas", 0.6 / 0.8, newtons / 50.0)
+    inks = [-3.0, 0.0, 3.0].map(shift => tab.color_at(css(".thrust canvas"), x + shift, y).a)
+    expect inks.any(opacity => opacity > 100) == is_drawn
+  }
+
+  // It falls 4 m from its peak in 1.3 s, and the next 10 m at 4.8 m/s.
+  for (seconds, meters) in [(4.5, 40.0), (6.6, 30.0)] {
+    (x, y) = pixel(tab, ".height canvas", seconds / 15.0, meters / 50.0)
+    expect is_painted(tab, ".height canvas", x, y, 0xfff3c4)
+  }
+}
