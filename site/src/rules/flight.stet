@@ -38,6 +38,8 @@ pub fn fly(setup: Setup, day: Day) -> Flight {
   var samples: List<Sample> = [now]
   while not (now.bottle.is_spent() and now.body.is_on_ground()) {
     invariant samples.last() is some(last) and identical(last, now)
+
+    // A spent bottle stays as it is, so no step can add a second burn.
     invariant has_no_second_burn(samples)
 
     now = step(now, setup, day)
