@@ -151,3 +151,9 @@ test "the allowance's bar shows what the next launch would cost, and what that w
   expect tab.attribute(css(".spare"), "style") == "width: 45%;"
   expect tab.attribute(css(".cost"), "style") == "width: 25%;"
 }
+
+test "Enter on a slider launches" {
+  tab = open_tab("/")
+  tab.press_in(slider("Tilt"), "enter")
+  expect allowance(tab) == "88 of 100 strokes left" and tab.is_visible("Pumping…")
+}
