@@ -1,0 +1,69 @@
+// What players have already saved. Their launches are flown again on each visit, so if a change
+// makes one of these tests fail, it takes readings away from people who had earned them.
+import test_tabs { css, open_blank_tab }
+import ./helpers { notebook, open_day, stars }
+import ./rules/survey { Survey }
+
+// The first version of the page saved this, apart from the line breaks. Never bring it up to date.
+// Tuesday was finished for three stars, started over, and then finished for one.
+const saved_week: [u8] = embed "saved_week.json"
+
+table strokes_in_saved_week(day: Day) -> Int {
+  :monday    => 53
+  :tuesday   => 107
+  :wednesday => 44
+  :thursday  => 148
+  :friday    => 73
+}
+
+// From 10 m up, in degrees Celsius.
+table readings_in_saved_week(day: Day) -> Str {
+  :monday    => "23.4 22.5 22.0 21.7"
+  :tuesday   => "14.2 14.1 14.0 13.9 13.8"
+  :wednesday => "-2.1 -1.4 0.6 2.9 3.6 3.5"
+  :thursday  => "17.8 17.5 17.4 18.9 21.6 22.1 22.0"
+  :friday    => "13.0 12.8 12.7 12.9 13.6 15.9 18.2 18.6"
+}
+
+test "a finished week's saved text still has its readings and its stars" with test_tabs {
+  set_time_limit(2m)
+  tab = open_blank_tab()
+  tab.store(:local, "diary", saved_week.utf8_lossy())
+  tab.visit("/")
+  expect tab.is_visible("Thursday's logbook") and stars(tab) == [2, 3, 3, 1, 3]
+  expect tab.is_visible("The week is done, with 12 of 15 stars.")
+
+  var earned = List<Int>()
+  for day in Day.all {
+    open_day(tab, day.label)
+    degrees = readings_in_saved_week(day).split(' ').list()
+    listed = List.filled_by(degrees.size, i => "{degrees[i]} °C at {i + 1}0 m")
+    expect notebook(tab) == listed.join(", ")
+    expect tab.has_text(css(".score"), "took {strokes_in_saved_week(day)} strokes")
+    earned.push(tab.count(css(".discovery .earned")))
+  }
+
+  expect earned == [2, 1, 3, 1, 3]
+}
+
+// How many readings come back from 540 launches with this much water, across the week.
+fn readings_with(water: setup.Water) -> Int {
+  var total = 0
+  for day in Day.all {
+    for strokes in 7..=40 by 6 {
+      for tilt in [-14, 0, 14] {
+        for timer in 12..=62 by 10 {
+          total += Survey.after(day, [Setup { water, strokes, tilt, timer }]).readings().size
+        }
+      }
+    }
+  }
+
+  total
+}
+
+// These were recorded, and not worked out. They notice a change that the week above gets past.
+test "launches find as much as they did when they were saved" {
+  expect [100, 200].map(readings_with) == [45, 191]
+  expect [250, 400, 800, 1200, 1500].map(readings_with) == [241, 265, 245, 200, 226]
+}
