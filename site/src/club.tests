@@ -64,6 +64,8 @@ fn readings_with(water: setup.Water) -> Int {
 
 // These were recorded, and not worked out. They notice a change that the week above gets past.
 test "launches find as much as they did when they were saved" {
-  expect [100, 200].map(readings_with) == [45, 191]
   expect [250, 400, 800, 1200, 1500].map(readings_with) == [241, 265, 245, 200, 226]
+
+  // The first version flew these too high, and found 45 and 191.
+  expect [100, 200].map(readings_with) == [25, 182]
 }

@@ -43,6 +43,22 @@ pub fn Bottle.thrust(self) -> Int {
   if @water == 0 { 0 } else { 2 * nozzle_area * @pressure }
 }
 
+// The average thrust over this long, which is less if the water runs out on the way.
+pub fn Bottle.mean_thrust(self, ms: u8) -> Int {
+  claim 0 <= result <= @thrust() and (result == 0) == (@thrust() == 0)
+
+  wanted = @jet_volume(ms)
+  if wanted <= @water { @thrust() } else { (@thrust() * @water).ceil_div(wanted) }
+}
+
+// How much water the jet would carry off in this long, if there were enough.
+fn Bottle.jet_volume(self, ms: u8) -> Int {
+  // A square millimeter of jet that moves at a meter a second carries a microliter each
+  // millisecond.
+  jet_speed = (2.0 * F64(@pressure) / 1000.0).sqrt()
+  (jet_speed * F64(nozzle_area * Int(ms))).round().to_int_clamped(1, capacity)
+}
+
 // The bottle after the air has driven the water out for this long.
 pub fn Bottle.drained(self, ms: u8) -> Bottle {
   claim result.water <= @water and result.pressure <= @pressure
@@ -50,10 +66,7 @@ pub fn Bottle.drained(self, ms: u8) -> Bottle {
 
   if @is_spent() { return self }
 
-  // A square millimeter of jet that moves at a meter a second carries a microliter each
-  // millisecond.
-  jet_speed = (2.0 * F64(@pressure) / 1000.0).sqrt()
-  outflow = (jet_speed * F64(nozzle_area * Int(ms))).round().to_int_clamped(1, @water)
+  outflow = min(@jet_volume(ms), @water)
 
   // The air has no time to take in heat, so its pressure falls 1.4 times as fast as it swells.
   // The loss is rounded up, or the last few pascals would never run out.

@@ -13,6 +13,12 @@ test "4 bar behind a 64 square millimeter jet gives 51.2 newtons" {
   expect Bottle { water: 1, pressure: 400_000 }.newtons() == 51.2
 }
 
+// At 4.5 bar the jet moves at 30 m/s, and so carries 3840 microliters in 2 ms.
+test "water that lasts a quarter of a step gives a quarter of the thrust" {
+  expect Bottle { water: 960, pressure: 450_000 }.mean_thrust(2) == 14_400_000
+  expect Bottle { water: 3840, pressure: 450_000 }.mean_thrust(2) == 57_600_000
+}
+
 test "air alone gives no thrust, and nor does water alone" {
   expect Bottle.pumped(0, 40).thrust() == 0
   expect Bottle { water: 500_000, pressure: 0 }.thrust() == 0

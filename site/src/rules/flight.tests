@@ -19,11 +19,17 @@ fn textbook_peak(milliliters: Int, strokes: Int) -> F64 {
   }
 }
 
-test "an upright flight peaks within 3% of the textbook's answer" {
-  water = each(200, 600, 1000)
-  strokes = each(12, 25, 40)
-  expected = textbook_peak(water, strokes)
-  expect upright(water, strokes).peak().height().is_near(expected, expected * 0.03)
+// The 5 mm only matters to a rocket that hops less than 17 cm.
+test "every upright flight peaks within 3% of the textbook's answer, or within 5 mm" {
+  set_time_limit(2m)
+  water = each(0..=setup.max_water / setup.water_step) * setup.water_step
+  for strokes in 1..=setup.max_strokes {
+    expected = textbook_peak(water, strokes)
+    for day in Day.all {
+      peak = fly(Setup { water, strokes, tilt: 0, timer: 70 }, day).peak().height()
+      expect peak.is_near(expected, max(expected * 0.03, 0.005))
+    }
+  }
 }
 
 test "too little water and too much both fly lower than a balance" {
