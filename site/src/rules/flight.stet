@@ -27,6 +27,8 @@ pub type Flight { pub readonly setup: Setup, pub readonly samples: List<Sample> 
   claim @samples.last() is some(last) and last.height() == 0.0 and last.bottle.is_spent()
   // Thrust that has ended never starts again.
   claim has_no_second_burn(@samples)
+  // A rocket that comes down stays where it fell, even if it's still thrusting.
+  claim stays_where_it_fell(@samples)
 
 spec fn has_no_second_burn(samples: [Sample]) -> Bool {
   every later in 0..samples.size {
@@ -36,18 +38,39 @@ spec fn has_no_second_burn(samples: [Sample]) -> Bool {
   }
 }
 
+// Whether the rocket is in the air at the sample before this one, and on the ground at this one.
+pub spec fn touches_down(samples: [Sample], at: Int) -> Bool {
+  0 < at < samples.size and samples[at - 1].height() != 0.0 and samples[at].height() == 0.0
+}
+
+spec fn stays_where_it_fell(samples: [Sample]) -> Bool {
+  every later in 0..samples.size {
+    every fell in 0..later {
+      if touches_down(samples, fell) { identical(samples[later].body, samples[fell].body) }
+    }
+  }
+}
+
 pub fn fly(setup: Setup, day: Day) -> Flight {
   claim result.setup == setup
 
   var now = on_stand(setup)
   var samples: List<Sample> = [now]
+  var has_fallen = false
   while not (now.bottle.is_spent() and now.body.is_on_ground()) {
     invariant samples.last() is some(last) and identical(last, now)
 
     // A spent bottle stays as it is, so no step can add a second burn.
     invariant has_no_second_burn(samples)
 
-    now = step(now, setup, day)
+    // Once the rocket has fallen, the steps only drain its bottle.
+    invariant has_fallen == any at in 0..samples.size { touches_down(samples, at) }
+    invariant stays_where_it_fell(samples)
+
+    var next = step(now, setup, day)
+    if has_fallen { next.body = now.body }
+    if next.body.is_on_ground() and not now.body.is_on_ground() { has_fallen = true }
+    now = next
     samples.push(now)
   }
 

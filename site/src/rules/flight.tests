@@ -46,6 +46,13 @@ test "a bottle that's too heavy to lift drains on the stand until its pressure i
   expect flight.burnout().bottle.pressure == 0 and flight.burnout().bottle.water > 700_000
 }
 
+test "a rocket that comes down while it's thrusting drains where it fell" {
+  flight = fly(Setup { water: 1400, strokes: 12, tilt: 35, timer: 10 }, :monday)
+  fell = flight.samples[1..].first_where(it => it.height() == 0.0) else panic("it lands")
+  expect fell.bottle.thrust() > 0 and fell.ms < flight.burnout().ms
+  expect fell.body.position.x > 1.0 and flight.landing().body == fell.body
+}
+
 test "the parachute settles to the speed at which its drag equals the weight" {
   flight = upright(1000, 30, timer: 40)
   expected = (0.12 * 9.81 / 0.05085).sqrt()

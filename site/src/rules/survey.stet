@@ -10,6 +10,13 @@ pub const fence = 25.0
 pub fn lands_inside(flown: Flight) -> Bool {
   claim result == (-25.0 <= flown.landing().body.position.x <= 25.0)
 
+  // That's the place where it first came down.
+  claim every at, sample in flown.samples {
+    if flight.touches_down(flown.samples, at) {
+      result == (-25.0 <= sample.body.position.x <= 25.0)
+    }
+  }
+
   flown.landing().body.position.x.abs() <= fence
 }
 
