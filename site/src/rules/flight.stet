@@ -29,6 +29,9 @@ pub type Flight { pub readonly setup: Setup, pub readonly samples: List<Sample> 
   claim has_no_second_burn(@samples)
   // A rocket that comes down stays where it fell, even if it's still thrusting.
   claim stays_where_it_fell(@samples)
+  // Time moves forward from the launch, with a sample at each tenth of a second, so no step
+  // straddles the start or the end of the logging.
+  claim keeps_time(@samples)
 
 spec fn has_no_second_burn(samples: [Sample]) -> Bool {
   every later in 0..samples.size {
@@ -51,6 +54,12 @@ spec fn stays_where_it_fell(samples: [Sample]) -> Bool {
   }
 }
 
+spec fn keeps_time(samples: [Sample]) -> Bool {
+  samples.size > 0 and samples[0].ms == 0 and every i in 1..samples.size {
+    0 <= samples[i - 1].ms < samples[i].ms <= (samples[i - 1].ms / 100 + 1) * 100
+  }
+}
+
 pub fn fly(setup: Setup, day: Day) -> Flight {
   claim result.setup == setup
 
@@ -59,6 +68,7 @@ pub fn fly(setup: Setup, day: Day) -> Flight {
   var has_fallen = false
   while not (now.bottle.is_spent() and now.body.is_on_ground()) {
     invariant samples.last() is some(last) and identical(last, now)
+    invariant keeps_time(samples) and now.ms >= 0 and now.ms % thrust_step_ms == 0
 
     // A spent bottle stays as it is, so no step can add a second burn.
     invariant has_no_second_burn(samples)

@@ -16,12 +16,48 @@ pub spec fn reaches(flight: Flight, height: Int) -> Bool {
   any sample in flight.samples { sample.height() >= F64(height) }
 }
 
-// The readings come from the lowest up.
+// Whether the step that ends at this sample goes past the height, up or down, and any part of that
+// step is in the 4 seconds after the parachute opens.
+spec fn is_passing(flight: Flight, height: Int, at: Int) -> Bool {
+  (from, to) = (flight.samples[at - 1], flight.samples[at])
+  opening_ms = flight.setup.timer * 100
+  goes_up = from.height() < F64(height) and to.height() >= F64(height)
+  goes_down = from.height() >= F64(height) and to.height() < F64(height)
+  (goes_up or goes_down) and to.ms > opening_ms and from.ms < opening_ms + 4000
+}
+
+pub spec fn should_read(flight: Flight, day: Day, height: Int) -> Bool {
+  day.wants(height) and any at in 1..flight.samples.size { is_passing(flight, height, at) }
+}
+
 pub fn readings(flight: Flight, day: Day) -> List<Reading> {
+  // Each wanted height that's passed in the logger's 4 seconds is read, and no other is.
+  claim every height: Int {
+    should_read(flight, day, height) == any reading in result { reading.height == height }
+  }
+
   claim every reading in result { reaches(flight, reading.height) }
+  claim every reading in result {
+    identical(reading.celsius, day.temperature_at(F64(reading.height)))
+  }
+
+  claim every reading in result { 0 < reading.ms - flight.setup.timer * 100 <= 4000 }
+
+  // The readings come from the lowest up, so no height is there twice.
+  claim every later in 0..result.size {
+    every earlier in 0..later { result[earlier].height < result[later].height }
+  }
 
   var taken = List<Reading>()
-  for height in day.wanted_heights() {
+  wanted = day.wanted_heights()
+  for done, height in wanted {
+    invariant every reading in taken { reading.height <= done * weather.spacing }
+    invariant every i in 0..done {
+      if should_read(flight, day, wanted[i]) {
+        any reading in taken { reading.height == wanted[i] }
+      }
+    }
+
     ms = time_of_passing(flight, height) else continue
     taken.push(Reading { height, celsius: day.temperature_at(F64(height)), ms })
   }
@@ -31,7 +67,10 @@ pub fn readings(flight: Flight, day: Day) -> List<Reading> {
 
 // When the rocket first passes this height, going up or down, with its logger running.
 fn time_of_passing(flight: Flight, height: Int) -> Int? {
-  claim if result is not none { reaches(flight, height) }
+  claim (result is not none) == any at in 1..flight.samples.size { is_passing(flight, height, at) }
+  claim if result is some(ms) {
+    reaches(flight, height) and is_logging(flight.setup, ms) and ms > flight.setup.timer_ms()
+  }
 
   for i in 1..flight.samples.size {
     from = flight.samples[i - 1]

@@ -16,7 +16,11 @@ pub Day is Json
 // The club wants a reading at every multiple of this many meters.
 pub const spacing = 10
 
+pub spec fn Day.wants(self, height: Int) -> Bool { 10 <= height <= @top and height % 10 == 0 }
+
 pub fn Day.wanted_heights(self) -> List<Int> {
+  claim every height: Int { result.has(height) == @wants(height) }
+
   List.filled_by(@top / spacing, i => (i + 1) * spacing)
 }
 

@@ -11,3 +11,9 @@ test "the air stays the same above the last level" {
   expect Day.friday.wind_at(80.0).is_near(-4.4, 1e-9)
   expect Day.friday.wind_at(500.0).is_near(-4.4, 1e-9)
 }
+
+test "each wanted height has exactly its own level's temperature" {
+  day = each(Day.all)
+  found = day.wanted_heights().map(height => day.temperature_at(F64(height)))
+  expect found[..] == temperatures(day)[1..=day.top / 10]
+}
