@@ -30,6 +30,10 @@ pub spec fn should_read(flight: Flight, day: Day, height: Int) -> Bool {
   day.wants(height) and any at in 1..flight.samples.size { is_passing(flight, height, at) }
 }
 
+pub spec fn is_true(reading: Reading, day: Day) -> Bool {
+  identical(reading.celsius, day.temperature_at(F64(reading.height)))
+}
+
 pub fn readings(flight: Flight, day: Day) -> List<Reading> {
   // Each wanted height that's passed in the logger's 4 seconds is read, and no other is.
   claim every height: Int {
@@ -37,10 +41,7 @@ pub fn readings(flight: Flight, day: Day) -> List<Reading> {
   }
 
   claim every reading in result { reaches(flight, reading.height) }
-  claim every reading in result {
-    identical(reading.celsius, day.temperature_at(F64(reading.height)))
-  }
-
+  claim every reading in result { is_true(reading, day) }
   claim every reading in result { 0 < reading.ms - flight.setup.timer * 100 <= 4000 }
 
   // The readings come from the lowest up, so no height is there twice.

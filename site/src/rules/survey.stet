@@ -37,6 +37,26 @@ pub type Survey {
       logger.reaches(attempt.flight, reading.height) and lands_inside(attempt.flight)
     }
   }
+  // It's one that the logger should have read, and it has the day's temperature for its height.
+  claim every attempt in @attempts {
+    every reading in attempt.kept {
+      logger.should_read(attempt.flight, @day, reading.height) and logger.is_true(reading, @day)
+    }
+  }
+  // Whatever the logger should have read on a flight that landed inside the fence has been kept.
+  claim every attempt in @attempts {
+    every height: Int {
+      if lands_inside(attempt.flight) and logger.should_read(attempt.flight, @day, height) {
+        has_kept(@attempts, height)
+      }
+    }
+  }
+
+spec fn has_kept(attempts: [Attempt], height: Int) -> Bool {
+  any attempt in attempts {
+    any reading in attempt.kept { reading.height == height }
+  }
+}
 
 pub fn Survey.new(day: Day) -> Survey {
   claim result.day == day and result.attempts.is_empty()
@@ -57,6 +77,12 @@ pub fn Survey.launch(edit self, setup: Setup) -> Bool {
   claim if not result { identical(self, old self) }
   claim if result { @strokes_left == old @strokes_left - setup.strokes }
 
+  // The flight that's added is the one that was set up, in this day's weather.
+  claim @day == old @day
+  claim if result {
+    @attempts.last() is some(latest) and identical(latest.flight, flight.fly(setup, @day))
+  }
+
   // Earlier flights and their readings are never lost.
   claim if result {
     identical(@attempts[..@attempts.size - 1], old @attempts[..])
@@ -76,22 +102,29 @@ pub fn Survey.launch(edit self, setup: Setup) -> Bool {
   true
 }
 
-// Whether one and the same flight both reached this height and landed inside the fence.
+// Whether one and the same flight reached this wanted height, passed it with its logger running
+// and landed inside the fence.
 pub spec fn Survey.has_earned(self, height: Int) -> Bool {
   any attempt in @attempts {
-    logger.reaches(attempt.flight, height) and lands_inside(attempt.flight)
+    logger.reaches(attempt.flight, height)
+      and logger.should_read(attempt.flight, @day, height)
+      and lands_inside(attempt.flight)
   }
 }
 
 pub fn Survey.has_reading(self, height: Int) -> Bool {
-  claim if result { @has_earned(height) }
+  claim result == @has_earned(height)
 
   @attempts.any(attempt => attempt.kept.any(reading => reading.height == height))
 }
 
 // The notebook, from the lowest reading up.
 pub fn Survey.readings(self) -> List<Reading> {
-  claim every reading in result { @has_earned(reading.height) }
+  claim every height: Int {
+    @has_earned(height) == any reading in result { reading.height == height }
+  }
+
+  claim every reading in result { logger.is_true(reading, @day) }
 
   @attempts.flat_map(attempt => attempt.kept).sorted_by(reading => reading.height)
 }
@@ -100,6 +133,12 @@ pub fn Survey.missing_heights(self) -> List<Int> {
   @day.wanted_heights().filter(height => not @has_reading(height))
 }
 
-pub fn Survey.is_complete(self) -> Bool { @missing_heights().is_empty() }
+pub fn Survey.is_complete(self) -> Bool {
+  claim result == every height: Int {
+    if @day.wants(height) { @has_earned(height) }
+  }
+
+  @missing_heights().is_empty()
+}
 
 pub fn Survey.strokes_used(self) -> Int { @day.allowance - @strokes_left }
