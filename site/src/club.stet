@@ -15,7 +15,7 @@ const first_setup = Setup { water: 400, strokes: 12, tilt: 0, timer: 20 }
 // A hidden tab gets no frames, so a longer gap than this counts as this long.
 const longest_frame_ms = 250.0
 
-live saved = storage.slot("diary", Diary {}, on.outside_change: show_latest())
+live saved = storage.slot("diary", Diary(), on.outside_change: show_latest())
 
 pub var day = @saved.value.latest_day
 pub var next = latest_setup(@saved.value.latest_day)

@@ -10,15 +10,54 @@ pub data Entry { launches: List<Setup> = [], best: Int? = none }
 pub Entry is Json
 
 // Each entry is under its day's name. The next visit opens on the day of the latest launch.
-pub data Diary { entries: Map<Text, Entry> = Map(), latest_day: Day = :monday }
+pub type Diary { entries: Map<Text, Entry> = Map(), pub readonly latest_day: Day = :monday }
+  // No day's best stars ever fall.
+  claim every method {
+    every day: Day { @best_stars(day) >= (old self).best_stars(day) }
+  }
+
 pub Diary is Json
+
+pub fn Diary.new() -> Diary { Diary {} }
 
 pub fn Diary.entry(self, day: Day) -> Entry { @entries.get(day.name) else Entry {} }
 
-pub fn Diary.survey(self, day: Day) -> Survey { Survey.after(day, @entry(day).launches) }
+pub fn Diary.survey(self, day: Day) -> Survey {
+  claim result.day == day
+
+  Survey.after(day, @entry(day).launches)
+}
+
+spec fn agree_except_on(day: Day, a: Diary, b: Diary) -> Bool {
+  every other: Day { other == day or identical(a.entry(other), b.entry(other)) }
+}
 
 // Returns false if the day's survey refuses the launch.
 pub fn Diary.launch(edit self, day: Day, setup: Setup) -> Bool {
+  spec was = (old self).entry(day)
+  spec earlier = (old self).survey(day)
+  claim result == (setup.strokes <= earlier.strokes_left and not earlier.is_complete())
+  claim if not result { identical(self, old self) }
+  claim if result {
+    @entry(day).launches == was.launches + [setup] and @latest_day == day
+  }
+
+  claim agree_except_on(day, self, old self)
+
+  // Flying the saved launches again gives the survey as this launch left it.
+  claim if result { identical(@survey(day), survey.launched(earlier, setup)) }
+  claim every height: Int {
+    if earlier.has_earned(height) { @survey(day).has_earned(height) }
+  }
+
+  // A score is only for completing the day, and it replaces only a worse one.
+  claim if result {
+    used = earlier.strokes_used() + setup.strokes
+    is_record =
+      @survey(day).is_complete() and (was.best is none or was.best is some(best) and used < best)
+    @entry(day).best == if is_record { some(used) } else { was.best }
+  }
+
   var after = @survey(day)
   if not after.launch(setup) { return false }
   @latest_day = day
@@ -29,11 +68,16 @@ pub fn Diary.launch(edit self, day: Day, setup: Setup) -> Bool {
     entry.best = min(used, entry.best else used)
   }
 
+  proof survey.replays_in_order(day, was.launches, @entry(day).launches, setup)
   true
 }
 
 // The day gets its whole allowance back, and loses its readings. Its best result stays.
 pub fn Diary.start_over(edit self, day: Day) {
+  claim @entry(day).launches.is_empty() and @entry(day).best == (old self).entry(day).best
+  claim @survey(day).strokes_left == day.allowance and @survey(day).attempts.is_empty()
+  claim agree_except_on(day, self, old self)
+
   if edit @entries.get(day.name) is some(entry) { entry.launches.clear() }
 }
 
@@ -51,6 +95,8 @@ pub fn Diary.unfinished_after(self, day: Day) -> Day? {
 
 // Two stars are for strokes up to halfway from the par to the whole allowance.
 pub fn stars(day: Day, strokes_used: Int) -> Int {
+  claim 1 <= result <= 3 and (result == 3) == (strokes_used <= day.par)
+
   if strokes_used <= day.par { return 3 }
   if strokes_used <= (day.par + day.allowance) / 2 { 2 } else { 1 }
 }

@@ -51,6 +51,22 @@ test "a launch that's refused isn't written down" {
   expect diary.entry(:monday).launches == [dud, dud]
 }
 
+type Step = launch(Day, Setup) | solve(Day) | start_over(Day)
+type Steps = List<Step> where it.size <= 10
+
+test "whatever has been played reads back from its saved text" (steps: Steps) {
+  var diary = Diary()
+  for step in steps {
+    match step {
+      :launch(day, choice) => _ = diary.launch(day, choice)
+      :solve(day) => for choice in solution(day) { _ = diary.launch(day, choice) }
+      :start_over(day) => diary.start_over(day)
+    }
+
+    expect json.decode<Diary>(json.encode(diary)) == diary
+  }
+}
+
 test "the next day skips those that are done, and goes round the week" {
   var diary = Diary {}
   for day in [Day.monday, Day.wednesday, Day.friday] { play(edit diary, day, solution(day)) }

@@ -66,9 +66,32 @@ pub fn Survey.new(day: Day) -> Survey {
 
 // The survey that these launches lead to. Any that it would have refused are left out.
 pub fn Survey.after(day: Day, launches: [Setup]) -> Survey {
+  claim result.day == day
+  claim if launches.is_empty() { result.attempts.is_empty() }
+
   var survey = Survey(day)
   for setup in launches { _ = survey.launch(setup) }
   survey
+}
+
+// The survey as it would be after one more launch, for use in claims.
+pub fn launched(take survey: Survey, setup: Setup) -> Survey {
+  _ = survey.launch(setup)
+  survey
+}
+
+pub proof fn replays_in_order(day: Day, earlier: [Setup], all: [Setup], setup: Setup) {
+  require all == earlier + [setup]
+  require Survey.after(day, earlier) returns _
+  require launched(Survey.after(day, earlier), setup) returns _
+  claim identical(Survey.after(day, all), launched(Survey.after(day, earlier), setup))
+
+  prove every n in 0..earlier.size + 1 {
+    identical(
+      Survey.after.given(day, all).after(n).survey,
+      Survey.after.given(day, earlier).after(n).survey,
+    )
+  }
 }
 
 // Returns false if there aren't enough strokes left, or if there's nothing left to measure.
