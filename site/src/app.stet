@@ -4,6 +4,7 @@ import widgets/tabs
 import ./club
 import ./paint/close_up
 import ./paint/field
+import ./rules/diary
 import ./rules/weather { Day }
 import ./sound
 import ./views/charts { AirChart, HeightChart, ThrustChart }
@@ -16,6 +17,10 @@ import ./words
 
 // A day's readings are never thrown away without asking.
 claim before club.start_over(_) { dialog.confirm returned true }
+claim before diary.Diary.start_over(_, _) { dialog.confirm returned true }
+
+// Nothing else saves, so no handler can go around the diary's rules.
+claim never uses Storage.set except [club.launch, club.start_over, sound.toggle]
 
 view Page() {
   <main class="page light">

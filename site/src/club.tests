@@ -1,7 +1,8 @@
 // What players have already saved. Their launches are flown again on each visit, so if a change
 // makes one of these tests fail, it takes readings away from people who had earned them.
-import test_tabs { css, open_blank_tab }
-import ./helpers { notebook, open_day, stars }
+import json
+import test_tabs { BrowserTab, css, open_blank_tab }
+import ./helpers { fly, notebook, open_day, stars }
 import ./rules/survey { Survey }
 
 // The first version of the page saved this, apart from the line breaks. Never bring it up to date.
@@ -25,11 +26,16 @@ table readings_in_saved_week(day: Day) -> Str {
   :friday    => "13.0 12.8 12.7 12.9 13.6 15.9 18.2 18.6"
 }
 
-test "a finished week's saved text still has its readings and its stars" with test_tabs {
-  set_time_limit(2m)
+fn open_saved_week() -> BrowserTab {
   tab = open_blank_tab()
   tab.store(:local, "diary", saved_week.utf8_lossy())
   tab.visit("/")
+  tab
+}
+
+test "a finished week's saved text still has its readings and its stars" with test_tabs {
+  set_time_limit(2m)
+  tab = open_saved_week()
   expect tab.is_visible("Thursday's logbook") and stars(tab) == [2, 3, 3, 1, 3]
   expect tab.is_visible("The week is done, with 12 of 15 stars.")
 
@@ -44,6 +50,20 @@ test "a finished week's saved text still has its readings and its stars" with te
   }
 
   expect earned == [2, 1, 3, 1, 3]
+}
+
+test "starting one day over and launching again leaves the rest of a saved week alone"
+    with test_tabs {
+  tab = open_saved_week()
+  tab.click("Fly Thursday again")
+  tab.click(css("dialog .danger"))
+  fly(tab, 0, 7, 0, 30)
+
+  var expected = json.decode<Diary>(saved_week)
+  expected.start_over(:thursday)
+  expect expected.launch(:thursday, Setup { water: 0, strokes: 7, tilt: 0, timer: 30 })
+  expect tab.stored(:local, "diary") == json.encode(expected)
+  expect stars(tab) == [2, 3, 3, 1, 3]
 }
 
 // How many readings come back from 540 launches with this much water, across the week.
