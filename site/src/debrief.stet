@@ -3,6 +3,7 @@ import ./rules/bottle
 import ./rules/coach
 import ./rules/flight { Flight }
 import ./rules/logger { Reading }
+import ./rules/setup
 import ./rules/survey { Attempt }
 import ./rules/weather { Day }
 import ./words
@@ -37,6 +38,8 @@ fn heights(readings: [Reading]) -> Text { words.heights(readings.map(it => it.he
 
 fn is_dud(flown: Flight) -> Bool { flown.peak().height() < 1.0 }
 
+fn is_valve_open(flown: Flight) -> Bool { flown.at(0).bottle.pressure == bottle.valve_pressure }
+
 fn on_fence(flown: Flight) -> Text? {
   if survey.lands_inside(flown) { return none }
   x = flown.landing().body.position.x
@@ -52,7 +55,15 @@ fn on_logger(flown: Flight) -> Text? {
     return "The logger ran between {words.meters(high)} and {lowest} m."
   }
 
-  "It peaked at {words.seconds(flown.peak().ms)}, so try a timer near that."
+  peak_ms = flown.peak().ms
+  peaked = "It peaked at {words.seconds(peak_ms)}"
+
+  // The time is shown to the nearest tenth of a second, as the timer is.
+  if peak_ms + 50 <= setup.min_timer * 100 {
+    return "{peaked}, before the earliest timer, and needs to fly higher."
+  }
+
+  "{peaked}, so try a timer near that."
 }
 
 fn on_water(flown: Flight, day: Day) -> Text? {
@@ -60,7 +71,8 @@ fn on_water(flown: Flight, day: Day) -> Text? {
   if flown.setup.water == 0 { return "The air had no water to push against. Pour some in." }
   if left.water > 0 {
     aboard = left.milliliters().ceil().to_fixed(0)
-    return "The pressure ran out with {aboard} mL still aboard. Pour less, or pump more."
+    cure = if is_valve_open(flown) { "Pour less" } else { "Pour less, or pump more" }
+    return "The pressure ran out with {aboard} mL still aboard. {cure}."
   }
 
   match coach.balance(flown.setup, day) {
@@ -78,6 +90,6 @@ fn on_climb(flown: Flight) -> Text? {
 }
 
 fn on_valve(flown: Flight) -> Text? {
-  if flown.at(0).bottle.pressure < bottle.valve_pressure { return none }
+  if not is_valve_open(flown) { return none }
   "The safety valve opened at {words.bar(flown.at(0).bottle)}, and let the extra air out."
 }

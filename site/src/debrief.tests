@@ -46,3 +46,137 @@ test "a flight that logs above Monday's heights, with the valve open" {
     "The safety valve opened at 8.0 bar, and let the extra air out.",
   ]
 }
+
+fn peak(launch: Setup, day: Day) -> F64 { flight.fly(launch, day).peak().height() }
+
+fn water_left(launch: Setup, day: Day) -> Int { flight.fly(launch, day).burnout().bottle.water }
+
+// The launch with some sliders moved by these many notches, or none if one doesn't go that far.
+fn moved(launch: Setup, water: Int = 0, strokes: Int = 0, tilt: Int = 0, timer: Int = 0) -> Setup? {
+  Setup {
+    water: try Water.of(launch.water + water * setup.water_step),
+    strokes: try Strokes.of(launch.strokes + strokes),
+    tilt: try Tilt.of(launch.tilt + tilt),
+    timer: try Timer.of(launch.timer + timer),
+  }
+}
+
+fn flies_higher(changed: Setup?, launch: Setup, day: Day) -> Bool {
+  changed is some(next) and peak(next, day) > peak(launch, day)
+}
+
+fn leaves_less_water(changed: Setup?, launch: Setup, day: Day) -> Bool {
+  changed is some(next) and water_left(next, day) < water_left(launch, day)
+}
+
+// One degree isn't always nearer, since a steep tilt is past the angle that carries farthest.
+fn can_tilt_inside(launch: Setup, day: Day, direction: Int) -> Bool {
+  next = moved(launch, tilt: direction) else return false
+  survey.lands_inside(flight.fly(next, day)) or can_tilt_inside(next, day, direction)
+}
+
+fn logs_at_named_timer(remark: Str, launch: Setup, day: Day) -> Bool {
+  seconds = remark.words().list().filter_map(word => word.to_float())[0]
+  timer = Timer.of((seconds * 10.0).round().to_int_clamped()) else return false
+  logger.span(flight.fly(Setup { ..launch, timer }, day)) is not none
+}
+
+type Advice =
+  | tilt_left
+  | tilt_right
+  | set_timer
+  | pour_some
+  | pour_less
+  | or_pump_more
+  | more_water
+  | less_water
+  | pump_more
+  | later_timer
+
+table wording(advice: Advice) -> Str {
+  :tilt_left    => "Tilt more to the left"
+  :tilt_right   => "Tilt more to the right"
+  :set_timer    => "try a timer near that"
+  :pour_some    => "Pour some in"
+  :pour_less    => "Pour less"
+  :or_pump_more => "or pump more"
+  :more_water   => "With more water"
+  :less_water   => "With less water"
+  :pump_more    => "Pump more"
+  :later_timer  => "A later timer"
+}
+
+const plain_facts: List<Text> = ["The logger ran", "The safety valve", "before the earliest timer"]
+
+// Does what the remark says to do, with the other sliders left alone.
+fn works(advice: Advice, remark: Str, launch: Setup, day: Day) -> Bool {
+  match advice {
+    :tilt_left => can_tilt_inside(launch, day, -1)
+    :tilt_right => can_tilt_inside(launch, day, 1)
+    :set_timer => logs_at_named_timer(remark, launch, day)
+    :pour_some => moved(launch, water: 1) is some(next) and flight.fly(next, day).burnout().ms > 0
+    :pour_less => leaves_less_water(moved(launch, water: -1), launch, day)
+    :or_pump_more => leaves_less_water(moved(launch, strokes: 1), launch, day)
+    :more_water => flies_higher(moved(launch, water: 1), launch, day)
+    :less_water => flies_higher(moved(launch, water: -1), launch, day)
+    :pump_more => can_pump_aloft(launch, day)
+    :later_timer => flies_higher(moved(launch, timer: 1), launch, day)
+  }
+}
+
+fn can_pump_aloft(launch: Setup, day: Day) -> Bool {
+  next = moved(launch, strokes: 1) else return false
+  peak(next, day) >= 1.0 or can_pump_aloft(next, day)
+}
+
+// Follows each piece of advice that a launch gets, and returns them.
+fn follow(launch: Setup, day: Day) -> List<Advice> {
+  var followed = List<Advice>()
+  for remark in remarks(flight.fly(launch, day), day) {
+    given = Advice.all.filter(advice => remark.contains(wording(advice)))
+
+    // A new or reworded piece of advice has to be added to the table.
+    expect not given.is_empty() or plain_facts.any(fact => remark.contains(fact))
+    broken = given.filter(advice => not works(advice, remark, launch, day))
+    expect broken.map(advice => (advice, launch)) == []
+    followed.append(given)
+  }
+
+  followed
+}
+
+test "every kind of advice is given, and following it does what it promises" {
+  set_time_limit(2m)
+  day = each(Day.all)
+  var given = Set<Advice>()
+  for water in [0, 50, 150, 400, 700, 1000, 1300, 1450, 1600] {
+    for strokes in [2, 6, 11, 19, 28, 40] {
+      for tilt in [-35, -10, 0, 20] {
+        for timer in [10, 30, 70] {
+          for advice in follow(Setup { water, strokes, tilt, timer }, day) { given.add(advice) }
+        }
+      }
+    }
+  }
+
+  expect Advice.all.all(advice => given.has(advice))
+}
+
+test "the advice works wherever the sliders are" (launch: Setup, day: Day) {
+  _ = follow(Setup { ..launch, water: launch.water - launch.water % setup.water_step }, day)
+}
+
+test "more pumping isn't advised once the valve is open" {
+  expect told(1600, 20, 0, 30).has("The pressure ran out with 101 mL still aboard. Pour less.")
+}
+
+test "a timer isn't advised if the slider doesn't go that low" {
+  expect told(50, 16, 0, 55)[1]
+    == "It peaked at 0.6 s, before the earliest timer, and needs to fly higher."
+}
+
+test "more water isn't advised if an early parachute would waste it" {
+  launch = Setup { water: 700, strokes: 28, tilt: -21, timer: 10 }
+  expect peak(Setup { ..launch, water: 750 }, :monday) < peak(launch, :monday)
+  expect follow(launch, :monday) == [:later_timer]
+}

@@ -12,10 +12,10 @@ const tilt_allowance = 1.0
 
 pub type Balance = too_little_water | about_right | too_much_water
 
+fn peak(setup: Setup, day: Day) -> F64 { flight.fly(setup, day).peak().height() }
+
 // How high a launch goes if its parachute doesn't get in the way.
-fn free_peak(setup: Setup, day: Day) -> F64 {
-  flight.fly(Setup { ..setup, timer: max_timer }, day).peak().height()
-}
+fn free_peak(setup: Setup, day: Day) -> F64 { peak(Setup { ..setup, timer: max_timer }, day) }
 
 // The water that flies highest with the rest of this setup, and the height that it reaches.
 fn best_water(setup: Setup, day: Day) -> (Water, F64) {
@@ -29,9 +29,23 @@ fn best_water(setup: Setup, day: Day) -> (Water, F64) {
 }
 
 pub fn balance(setup: Setup, day: Day) -> Balance {
+  // The next notch in the direction that's advised does fly higher, with nothing else changed.
+  claim if result == :too_little_water {
+    peak(Setup { ..setup, water: min(setup.water + 50, 1600) }, day) > peak(setup, day)
+  }
+
+  claim if result == :too_much_water {
+    peak(Setup { ..setup, water: max(setup.water - 50, 0) }, day) > peak(setup, day)
+  }
+
   (water, height) = best_water(setup, day)
   if height < 1.0 or height < free_peak(setup, day) * worthwhile_gain { return :about_right }
-  if setup.water < water { :too_little_water } else { :too_much_water }
+
+  // An early parachute can waste what a change would gain, so it's tried with the player's timer.
+  notch = if setup.water < water { water_step } else { -water_step }
+  changed = Setup { ..setup, water: (setup.water + notch).clamp(0, max_water) }
+  is_higher = peak(changed, day) > peak(setup, day)
+  if not is_higher { :about_right } else if notch > 0 { :too_little_water } else { :too_much_water }
 }
 
 // No launch with this many strokes goes higher.

@@ -13,6 +13,20 @@ test "no launch goes above the ceiling for its strokes" (choice: Setup, day: Day
   expect free_peak(choice, day) <= ceiling(choice.strokes, day)
 }
 
+// The highest flights are upright or nearly so, and generated launches seldom come close to them.
+test "nor does the best launch with those strokes or fewer" {
+  set_time_limit(2m)
+  day = each(Day.all)
+  var highest = 0.0
+  for strokes in 1..=max_strokes {
+    for tilt in [-6, -3, 3, 6] {
+      highest = max(highest, best_water(Setup { water: 0, strokes, tilt, timer: max_timer }, day).1)
+    }
+
+    expect highest <= ceiling(strokes, day)
+  }
+}
+
 // 40 m takes 19 strokes.
 test "a day is given up only when its highest missing height is out of reach" {
   dud = Setup { water: 0, strokes: 27, tilt: 0, timer: 30 }
