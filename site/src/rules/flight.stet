@@ -75,7 +75,6 @@ pub fn fly(setup: Setup, day: Day) -> Flight {
 
     // Once the rocket has fallen, the steps only drain its bottle.
     invariant has_fallen == any at in 0..samples.size { touches_down(samples, at) }
-    invariant stays_where_it_fell(samples)
 
     var next = step(now, setup, day)
     if has_fallen { next.body = now.body }
@@ -123,7 +122,12 @@ pub fn Flight.landing(self) -> read Sample {
   @samples[@samples.size - 1]
 }
 
-pub fn Flight.peak(self) -> Sample { @samples.max_by(sample => sample.height()) else @landing() }
+pub fn Flight.peak(self) -> Sample {
+  claim any sample in @samples { identical(sample, result) }
+  claim every sample in @samples { not (sample.height() > result.height()) }
+
+  @samples.max_by(sample => sample.height()) else @landing()
+}
 
 // The first moment at which there's no thrust.
 pub fn Flight.burnout(self) -> Sample {

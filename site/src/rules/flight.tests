@@ -75,6 +75,15 @@ test "every flight lands within 40 seconds, and stays between 0 and 95 m" (
   expect flight.samples.all(sample => 0.0 <= sample.height() < 95.0)
 }
 
+// Nothing flies as fast as 60 m/s, so a longer step would be a jump.
+test "the rocket never jumps, even as it lands" (choice: Setup, day: Day) {
+  samples = fly(choice, day).samples
+  for i in 1..samples.size {
+    (from, to) = (samples[i - 1], samples[i])
+    expect (to.body.position - from.body.position).length() < 60.0 * (to.seconds() - from.seconds())
+  }
+}
+
 test "a moment of the flight is its latest sample so far" {
   flight = upright(800, 20)
   expect flight.at(-5).ms == 0 and flight.at(2019).ms == 2000 and flight.at(2020).ms == 2020
