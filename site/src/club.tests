@@ -4,6 +4,7 @@ import json
 import test_tabs { BrowserTab, css, open_blank_tab }
 import ./helpers { fly, notebook, open_day, stars }
 import ./rules/survey { Survey }
+import ./rules/flight
 
 // The first version of the page saved this, apart from the line breaks. Never bring it up to date.
 // Tuesday was finished for three stars, started over, and then finished for one.
@@ -88,4 +89,11 @@ test "launches find as much as they did when they were saved" {
 
   // The first version flew these too high, and found 45 and 191.
   expect [100, 200].map(readings_with) == [25, 182]
+}
+
+// This launch rises through every layer of the air, so a change to any wind moves its landing.
+test "the highest launch lands where it did when it was saved" {
+  highest = Setup { water: 1000, strokes: 40, tilt: 5, timer: 42 }
+  landings = Day.all.map(day => flight.fly(highest, day).landing().body.position.x.to_fixed(3))
+  expect landings == ["47.676", "102.216", "-74.162", "23.457", "54.814"]
 }

@@ -13,13 +13,14 @@ test "no launch goes above the ceiling for its strokes" (choice: Setup, day: Day
   expect free_peak(choice, day) <= ceiling(choice.strokes, day)
 }
 
-// The highest flights are upright or nearly so, and generated launches seldom come close to them.
+// Generated launches seldom come close to the ceiling. A slight tilt does, and so does a steep one
+// that lets a weak thrust slide the rocket up its rail.
 test "nor does the best launch with those strokes or fewer" {
   set_time_limit(2m)
   day = each(Day.all)
   var highest = 0.0
   for strokes in 1..=max_strokes {
-    for tilt in [-6, -3, 3, 6] {
+    for tilt in [-35, -6, -3, 3, 6, 35] {
       highest = max(highest, best_water(Setup { water: 0, strokes, tilt, timer: max_timer }, day).1)
     }
 
