@@ -15,20 +15,28 @@ There are five days, each with its own wind and something different to find out.
 
 ## The rules, and what's proved
 
-These hold for every input, by `stet prove`.
+These hold for every input, by `stet prove`. They take for granted that a flight comes to an end, which is only tested.
 
 - **Thrust ends when the water or the pressure runs out.** At each step of a flight, the thrust is above zero exactly when both are left, and once it has ended it never starts again. How that thrust moves the rocket is only tested.
-- **A reading is kept only for a height that was reached, on a flight that landed inside the fence,** which is 25 m from the stand on each side. Every height that such a flight logs is then in the notebook, and a later launch never removes one. That the logger reads all the heights that it should, and at the right temperatures, is only tested.
-- **The allowance is a whole number that never goes negative.** The strokes left and the strokes spent always add up to the day's allowance. A launch is refused exactly when it needs more than is left or the day is complete, and a refused launch leaves the survey as it was.
-- **Start over never runs without a yes** from its dialog. This one rests on Stet's experimental model of a page.
+- **A rocket stays where it first comes down,** even if it's still thrusting. That's the place that has to be inside the fence, which is 25 m from the stand on each side.
+- **The logger reads each wanted height that the rocket passes in the 4 seconds after its parachute opens, and no other.** Each reading has that day's temperature for its height. Looking that up in the weather's table is only tested, at every wanted height.
+- **A reading is kept only for a height that was reached, on a flight that landed inside the fence.** The notebook has exactly the heights that such flights logged, and a later launch never removes one. A day is complete exactly when all of its wanted heights are there. That none is listed twice is only tested.
+- **The allowance is a whole number that never goes negative.** The strokes left and the strokes spent always add up to the day's allowance. A launch is refused exactly when it needs more than is left or the day is complete.
+- **The diary, which is what's saved, records each accepted launch and no refused one.** A refused launch changes nothing in it. Flying a day's recorded launches again gives the same flights, readings and strokes left. Launching or starting over leaves the other days alone.
+- **A day's best stars never fall.** Its best score changes only when it's completed for the first time or in fewer strokes, and three stars are for the par or less. Where two stars end is only tested.
+- **When the coach finds too little or too much water, 50 mL more or less does fly higher,** with the other sliders left alone. That's checked on every call, by flying it, and the coach keeps quiet if it doesn't. That the coach ever speaks is only tested, and so are its words and the rest of the advice.
+- **Start over never runs without a yes** from its dialog, and nothing writes to the browser's storage but launching, starting over and the sound switch. These rest on Stet's experimental model of a page. That the page hands the diary the day and the launch that are on show is only tested.
 
 ## What's only tested
 
-- The physics. The air is compared with the adiabatic law, and upright flights with a separate, finer model, to within 3%. Generated flights all land within 40 seconds. It's a toy: the weather is made up, and the air that's left after the water gives no push.
-- That each day can be finished with three stars, and the advice after a flight.
-- Saving, reloading, two tabs, and interrupting a flight.
+- The physics. The air is compared with the adiabatic law. Every upright launch that the sliders allow, with the timer at 7.0 s, peaks within 3% of a separate, finer model on every day, or within 5 mm if it barely leaves the stand. Tilted flights have no such model. Generated flights all land within 40 seconds. It's a toy: the weather is made up, and the air that's left after the water gives no push.
+- That each day can be finished with three stars.
+- The advice. Tests follow every piece that's given on 3,240 launches across the week, and on generated ones, and check that it does what it says. Advice to tilt, or to pump a dud, may take several notches. The warning that a height is out of reach is compared with the best launches for each number of strokes.
+- Saving, reloading, two tabs, and interrupting a flight. A finished week, as the first version saved it, is opened and still has its readings and stars. Recorded results for other launches notice a change to the physics or the weather.
 - What the page shows. Tests read back its figures, and sample pixels of the field, the close-up, the graphs and the picture of the air. The scenery was only looked at.
 - Which noises a flight makes, and when. Nobody has listened to them.
+
+The sliders' limits are checked at run time, as saved text is read. If it breaks one, the page starts with an empty diary. A saved best score is taken on trust.
 
 ## Choices that the brief left open
 
@@ -38,7 +46,7 @@ These hold for every input, by `stet prove`.
 - A safety valve holds the pressure at 8 bar, and strokes beyond that are still spent.
 - A launch is paid for and saved at once, and its readings show when it lands. Leaving in mid-air skips to the landing.
 - Starting a day over gives back its allowance and clears its readings. Its best stars stay.
-- The browser saves the launches and each day's best score. Flights are worked out again on each visit, so a change to the physics changes what old launches found. If two tabs launch within a few milliseconds, one launch may be lost.
+- The browser saves the launches and each day's best score. Flights are worked out again on each visit, so a change to the physics changes what old launches found. That has happened once: launches with 200 mL or less flew up to 14% too high in the first version, so a saved one may now miss a height. If two tabs launch within a few milliseconds, one launch may be lost.
 
 ## The code
 
@@ -46,7 +54,7 @@ All of it is in site/src.
 
 | Where | What |
 |-|-|
-| rules/ | The bottle, the flight, the logger and the survey, as plain functions with their claims |
+| rules/ | The bottle, the flight, the logger, the survey and the diary, as plain functions with their claims |
 | club.stet | The page's state |
 | paint/ | Everything that's drawn on a canvas |
 | app.stet, views/ | The panels and the controls |

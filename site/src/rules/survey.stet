@@ -80,6 +80,7 @@ pub fn launched(take survey: Survey, setup: Setup) -> Survey {
   survey
 }
 
+// Flying the earlier launches and then one more is the same as flying them all from the start.
 pub proof fn replays_in_order(day: Day, earlier: [Setup], all: [Setup], setup: Setup) {
   require all == earlier + [setup]
   require Survey.after(day, earlier) returns _
