@@ -180,3 +180,9 @@ test "more water isn't advised if an early parachute would waste it" {
   expect peak(Setup { ..launch, water: 750 }, :monday) < peak(launch, :monday)
   expect follow(launch, :monday) == [:later_timer]
 }
+
+// It's down at 1.7 s, and its water goes on running until 2.3 s.
+test "a rocket that crashes before its timer is told so, even if it's still thrusting" {
+  expect told(1400, 11, 35, 20)[..2]
+    == ["Down before the parachute opened", "It peaked at 1.0 s, so try a timer near that."]
+}

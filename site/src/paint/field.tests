@@ -1,5 +1,5 @@
 import test_tabs { BrowserTab, css, open_tab, wait }
-import ../helpers { fly, is_painted }
+import ../helpers { fly, is_painted, set_up }
 import ../rules/flight
 import ../rules/setup
 
@@ -50,4 +50,16 @@ test "only the heights that have been read get a green label" with test_tabs {
   rows = [10.0, 20.0, 30.0, 40.0].map(height => pixel(tab, 0, height).1)
   expect rows.map(y => is_painted(tab, ".field canvas", 10, y, 0x14663a))
     == [false, false, true, true]
+}
+
+// After 1.2 s of pumping, it's down 9.8 m away at 1.7 s, and its water runs until 2.3 s.
+test "the landing is marked as the rocket hits, even if it's still thrusting" with test_tabs {
+  tab = open_tab("/")
+  tab.set_frame_rate(20)
+  set_up(tab, 1400, 11, 35, 20)
+  tab.click("Launch")
+  wait(2800ms)
+  expect not has_mark(tab, 9.76, 0, 0x14663a, below: 11)
+  wait(500ms)
+  expect has_mark(tab, 9.76, 0, 0x14663a, below: 11)
 }

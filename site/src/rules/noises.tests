@@ -21,3 +21,9 @@ test "a good flight makes each of its noises once, in order" {
 test "an empty bottle has no whoosh and no parachute" {
   expect heard(Setup { water: 0, strokes: 3, tilt: 0, timer: 20 }) == [:puff, :thud]
 }
+
+// It's down at 1.7 s, its timer goes off at 2.0 s, and its water runs until 2.3 s.
+test "a rocket that crashes while it's thrusting thuds as it hits" {
+  expect heard(Setup { water: 1400, strokes: 11, tilt: 35, timer: 20 })
+    == [:puff, :puff, :puff, :puff, :whoosh, :thud, :pop]
+}

@@ -56,3 +56,15 @@ test "each height is called out as the rocket passes it" {
   wait(2500ms)
   expect tab.texts(css(".logged")) == ["Logged so far: 30 and 40 m"]
 }
+
+// After 1.2 s of pumping, it's down at 1.7 s and its water runs until 2.3 s.
+test "a rocket that crashes while it's thrusting is said to be down at once" {
+  tab = open_tab("/")
+  tab.set_frame_rate(20)
+  set_up(tab, 1400, 11, 35, 20)
+  tab.click("Launch")
+  wait(2800ms)
+  expect heading(tab) == "The air drives the water out, in slow motion…"
+  wait(500ms)
+  expect heading(tab) == "It's on the ground."
+}
