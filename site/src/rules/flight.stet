@@ -119,6 +119,11 @@ pub fn canopy(setup: Setup, ms: Int) -> F64 {
 pub fn Flight.landing(self) -> read Sample {
   claim result.height() == 0.0 and @samples.last() is some(last) and identical(result, last)
 
+  // It's the moment at which the rocket comes down, even if its thrust goes on.
+  claim every at, sample in @samples {
+    if touches_down(@samples, at) { identical(result, sample) }
+  }
+
   @samples[@samples.size - 1]
 }
 
