@@ -13,7 +13,7 @@ pub data Graph { attempt: Frozen<Attempt>?, until_ms: Int, marked_ms: Int? }
 
 pub fn thrust_time(flown: Flight) -> Axis { Axis.covering(max(flown.burnout().seconds(), 0.2)) }
 
-pub fn height_time(flown: Flight) -> Axis { Axis.covering(max(flown.landing().seconds(), 2.0)) }
+pub fn height_time(flown: Flight) -> Axis { Axis.covering(max(flown.end().seconds(), 2.0)) }
 
 fn weight(sample: Sample) -> F64 { sample.bottle.kilograms() * gravity }
 

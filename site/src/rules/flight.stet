@@ -116,27 +116,41 @@ pub fn canopy(setup: Setup, ms: Int) -> F64 {
   (F64(ms - setup.timer_ms()) / unfolding_ms).clamp(0.0, 1.0)
 }
 
-pub fn Flight.landing(self) -> read Sample {
+// The first moment at which the rocket is both on the ground and out of thrust.
+pub fn Flight.end(self) -> read Sample {
   claim result.height() == 0.0 and @samples.last() is some(last) and identical(result, last)
+
+  @samples[@samples.size - 1]
+}
+
+// A rocket that never lifts off counts as landing when its flight ends.
+pub fn Flight.landing(self) -> read Sample {
+  claim result.height() == 0.0 and identical(result.body, @end().body)
 
   // It's the moment at which the rocket comes down, even if its thrust goes on.
   claim every at, sample in @samples {
     if touches_down(@samples, at) { identical(result, sample) }
   }
 
-  @samples[@samples.size - 1]
+  for at in 1..@samples.size {
+    if @samples[at].body.is_on_ground() and not @samples[at - 1].body.is_on_ground() {
+      return @samples[at]
+    }
+  }
+
+  @end()
 }
 
 pub fn Flight.peak(self) -> Sample {
   claim any sample in @samples { identical(sample, result) }
   claim every sample in @samples { not (sample.height() > result.height()) }
 
-  @samples.max_by(sample => sample.height()) else @landing()
+  @samples.max_by(sample => sample.height()) else @end()
 }
 
 // The first moment at which there's no thrust.
 pub fn Flight.burnout(self) -> Sample {
-  @samples.first_where(sample => sample.bottle.is_spent()) else @landing()
+  @samples.first_where(sample => sample.bottle.is_spent()) else @end()
 }
 
 // The latest sample at or before this time.

@@ -50,7 +50,7 @@ test "a rocket that comes down while it's thrusting drains where it fell" {
   flight = fly(Setup { water: 1400, strokes: 12, tilt: 35, timer: 10 }, :monday)
   fell = flight.samples[1..].first_where(it => it.height() == 0.0) else panic("it lands")
   expect fell.bottle.thrust() > 0 and fell.ms < flight.burnout().ms
-  expect fell.body.position.x > 1.0 and flight.landing().body == fell.body
+  expect fell.body.position.x > 1.0 and flight.landing() == fell and flight.end().body == fell.body
 }
 
 test "the parachute settles to the speed at which its drag equals the weight" {
@@ -71,7 +71,7 @@ test "every flight lands within 40 seconds, and stays between 0 and 95 m" (
   day: Day,
 ) {
   flight = fly(choice, day)
-  expect flight.landing().ms < 40_000
+  expect flight.end().ms < 40_000
   expect flight.samples.all(sample => 0.0 <= sample.height() < 95.0)
 }
 
@@ -87,5 +87,5 @@ test "the rocket never jumps, even as it lands" (choice: Setup, day: Day) {
 test "a moment of the flight is its latest sample so far" {
   flight = upright(800, 20)
   expect flight.at(-5).ms == 0 and flight.at(2019).ms == 2000 and flight.at(2020).ms == 2020
-  expect flight.at(99_000) == flight.landing()
+  expect flight.at(99_000) == flight.end()
 }

@@ -91,6 +91,7 @@ fn passes(from: Sample, to: Sample, height: F64) -> Bool {
 pub fn span(flight: Flight) -> (F64, F64)? {
   claim if flight.landing().ms < flight.setup.timer * 100 { result is none }
 
+  if flight.landing().ms < flight.setup.timer_ms() { return none }
   logged = flight.samples.filter(sample => is_logging(flight.setup, sample.ms))
   heights = logged.map(sample => sample.height())
   (try heights.min(), try heights.max())

@@ -31,16 +31,16 @@ pub fn cue_at(flown: Flight, elapsed_ms: F64) -> Cue? {
     from = to
   }
 
-  if remaining < rest_ms { :flying(flown.landing().ms) } else { none }
+  if remaining < rest_ms { :flying(flown.end().ms) } else { none }
 }
 
 // When each part of the flight ends, and how fast it's played.
 fn speeds(flown: Flight) -> [(Int, F64); 3] {
   burnout = flown.burnout().ms
-  landing = flown.landing().ms
-  logged = (flown.setup.timer_ms() + logger.logging_ms).clamp(burnout, landing)
+  end = flown.end().ms
+  logged = (flown.setup.timer_ms() + logger.logging_ms).clamp(burnout, end)
   slow = (F64(burnout) / longest_slow_motion_ms).clamp(1.0 / slow_motion, 1.0)
-  [(burnout, slow), (logged, 1.0), (landing, fast_forward)]
+  [(burnout, slow), (logged, 1.0), (end, fast_forward)]
 }
 
 // How much of the flight has been seen at this cue. With no cue, that's all of it.
@@ -48,7 +48,7 @@ pub fn seen_ms(flown: Flight, cue: Cue?) -> Int {
   match cue {
     some(:pumping(_)) => -1
     some(:flying(ms)) => ms
-    none => flown.landing().ms
+    none => flown.end().ms
   }
 }
 

@@ -25,7 +25,7 @@ test "every show runs forward, rests on the landing and ends in 20 seconds" (
     seen = seen_ms(flown, cue)
   }
 
-  expect seen == flown.landing().ms and cue_at(flown, 20_000.0) is none
+  expect seen == flown.end().ms and cue_at(flown, 20_000.0) is none
 }
 
 test "the line changes phase at the burnout, the timer and the end of the logging" {

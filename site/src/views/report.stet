@@ -3,6 +3,7 @@ import ../club
 import ../debrief
 import ../paint/pose { Pose }
 import ../rules/coach
+import ../rules/flight { Flight }
 import ../rules/logger
 import ../rules/playback
 import ../rules/survey { Attempt }
@@ -15,8 +16,8 @@ pub view Report() {
   live logged = logged_so_far()
 
   <section class="report panel" role="status">
-    if club.played is not none {
-      <h2>{commentary(club.pose)}</h2>
+    if club.played is not none and club.shown is some(attempt) {
+      <h2>{commentary(attempt.flight, club.pose)}</h2>
       <p class="muted">{stories.forecast(club.day)}</p>
       if not @logged.is_empty() {
         <p class="logged"><b>"Logged so far: {words.heights(@logged)}"</b></p>
@@ -61,11 +62,9 @@ fn logged_so_far() -> List<Int> {
   attempt.taken.filter(reading => reading.ms <= seen_ms).map(reading => reading.height)
 }
 
-fn commentary(pose: Pose) -> Str {
+fn commentary(flown: Flight, pose: Pose) -> Str {
   if not pose.is_launched { return "Pumping…" }
-  if pose.sample.bottle.is_spent() and pose.sample.body.is_on_ground() {
-    return "It's on the ground."
-  }
+  if pose.sample.ms >= flown.landing().ms { return "It's on the ground." }
 
   match playback.phase(pose.setup, pose.sample) {
     :thrust => "The air drives the water out, in slow motion…"
