@@ -89,3 +89,9 @@ test "a moment of the flight is its latest sample so far" {
   expect flight.at(-5).ms == 0 and flight.at(2019).ms == 2000 and flight.at(2020).ms == 2020
   expect flight.at(99_000) == flight.end()
 }
+
+test "a parachute that brings the rocket back to its stand holds it up all the way" {
+  flight = fly(Setup { water: 800, strokes: 20, tilt: -6, timer: 32 }, :monday)
+  expect flight.landing().body.position.x.abs() < 0.5
+  expect flight.at(flight.landing().ms - 1).body.velocity.y.is_near(-4.7, 0.1)
+}
