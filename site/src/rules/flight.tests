@@ -1,3 +1,5 @@
+import ./vector { Vector }
+
 fn upright(water: setup.Water, strokes: setup.Strokes, timer: setup.Timer = 70) -> Flight {
   fly(Setup { water, strokes, tilt: 0, timer }, :monday)
 }
@@ -94,4 +96,39 @@ test "a parachute that brings the rocket back to its stand holds it up all the w
   flight = fly(Setup { water: 800, strokes: 20, tilt: -6, timer: 32 }, :monday)
   expect flight.landing().body.position.x.abs() < 0.5
   expect flight.at(flight.landing().ms - 1).body.velocity.y.is_near(-4.7, 0.1)
+}
+
+// Newton's second law for each step of a flight, from the textbook's forces. The rail is the first
+// meter, and the step in which the thrust ends is left to the test of the peaks.
+fn check_forces(choice: Setup, day: Day) {
+  samples = fly(choice, day).samples
+  off_rail = samples.find_where(it => it.body.position.length() >= 1.0) else return
+  for i in off_rail + 1..samples.size {
+    (from, to) = (samples[i - 1], samples[i])
+    if to.height() == 0.0 { return }
+    if to.bottle.is_spent() and not from.bottle.is_spent() { continue }
+
+    mass = 0.12 + from.bottle.milliliters() / 1000.0
+    opened = ((from.seconds() - F64(choice.timer) / 10.0) / 0.5).clamp(0.0, 1.0)
+    air = (from.body.velocity + to.body.velocity) / 2.0 - Vector { x: day.wind_at(from.height()) }
+    drag = air * (air.length() * (0.00085 + 0.05 * opened))
+    thrust = Vector.leaning(from.body.velocity.lean()) * from.bottle.newtons()
+    expected = (thrust - drag) / mass - Vector { y: 9.81 }
+    found = (to.body.velocity - from.body.velocity) / (to.seconds() - from.seconds())
+    expect (found - expected).length() < 0.5 + 0.05 * drag.length() / mass
+  }
+}
+
+test "off the rail, only thrust, gravity and the air move the rocket" (choice: Setup, day: Day) {
+  check_forces(choice, day)
+}
+
+// Generated launches seldom land near the stand, and some tilt here does on every day.
+test "that holds wherever it lands" {
+  day = each(Day.all)
+  for (water, strokes, timer) in [(400, 12, 20), (800, 20, 32), (1500, 11, 17), (1000, 40, 68)] {
+    for tilt in -setup.max_tilt..=setup.max_tilt {
+      check_forces(Setup { water, strokes, tilt, timer }, day)
+    }
+  }
 }
