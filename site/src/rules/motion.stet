@@ -3,7 +3,7 @@ import ./vector { Vector }
 
 pub const gravity = 9.81
 
-// The stand's rail holds the rocket's direction until it's this far away, in meters.
+// The stand's rail holds the rocket's direction until it first gets this far away, in meters.
 const rail_length = 1.0
 
 // Drag is these many newtons times the square of the speed through the air.
@@ -11,7 +11,12 @@ const bottle_drag = 0.00085
 const parachute_drag = 0.05
 
 // The lean is the way that the nose points, in radians to the right of upright.
-pub data Body { position: Vector = Vector {}, velocity: Vector = Vector {}, lean: F64 }
+pub data Body {
+  position: Vector = Vector {},
+  velocity: Vector = Vector {},
+  lean: F64,
+  is_on_rail: Bool = true,
+}
 
 // The canopy goes from 0 while the parachute is packed to 1 when it's fully open.
 pub data Surroundings { kilograms: F64, wind: F64, canopy: F64 }
@@ -22,8 +27,7 @@ pub fn Body.is_on_ground(self) -> Bool { @position.y == 0.0 }
 pub fn moved(body: Body, thrust: Int, around: Surroundings, seconds: F64) -> Body {
   nose = Vector.leaning(body.lean)
   push = F64(thrust) / 1e6 / around.kilograms
-  is_on_rail = body.position.length() < rail_length
-  velocity = if is_on_rail {
+  velocity = if body.is_on_rail {
     body.velocity + nose * ((push - gravity * nose.y) * seconds)
   } else {
     dragged(body.velocity + (nose * push - Vector { y: gravity }) * seconds, around, seconds)
@@ -31,11 +35,12 @@ pub fn moved(body: Body, thrust: Int, around: Surroundings, seconds: F64) -> Bod
 
   position = body.position + (body.velocity + velocity) * (seconds / 2.0)
   if position.y <= 0.0 {
-    return Body { position: Vector { x: body.position.x }, lean: body.lean }
+    return Body { ..body, position: Vector { x: body.position.x }, velocity: Vector {} }
   }
 
   // Off the rail, the fins keep the nose pointing the way that the rocket is going.
-  Body { position, velocity, lean: if is_on_rail { body.lean } else { velocity.lean() } }
+  lean = if body.is_on_rail { body.lean } else { velocity.lean() }
+  Body { position, velocity, lean, is_on_rail: body.is_on_rail and position.length() < rail_length }
 }
 
 // This form is exact for drag alone, so it stays steady when the parachute opens at speed.
