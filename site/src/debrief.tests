@@ -186,3 +186,8 @@ test "a rocket that crashes before its timer is told so, even if it's still thru
   expect told(1400, 11, 35, 20)[..2]
     == ["Down before the parachute opened", "It peaked at 1.0 s, so try a timer near that."]
 }
+
+test "a rocket that hops isn't told that it never lifted off" {
+  expect 0.8 < peak(Setup { water: 200, strokes: 3, tilt: 35, timer: 10 }, :monday) < 1.0
+  expect told(200, 3, 35, 10) == ["Only a hop", "The thrust barely lifted it. Pump more."]
+}
