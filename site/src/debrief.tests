@@ -129,10 +129,35 @@ fn can_pump_aloft(launch: Setup, day: Day) -> Bool {
   peak(next, day) >= 1.0 or can_pump_aloft(next, day)
 }
 
-// Follows each piece of advice that a launch gets, and returns them.
+// Each thing that the report can say happened, and whether the flight's samples bear it out.
+fn statements(flown: Flight) -> [(Str, Bool); 9] {
+  has_lifted = flown.samples.any(sample => sample.height() > 0.0)
+  is_up_at_timer = flown.at(flown.setup.timer_ms()).height() > 0.0
+  is_outside = flown.end().body.position.x.abs() > 25.0
+  [
+    ("No lift-off", not has_lifted),
+    ("couldn't lift", not has_lifted),
+    ("Only a hop", has_lifted and flown.peak().height() < 1.0),
+    ("barely lifted", has_lifted and flown.peak().height() < 1.0),
+    ("Down before the parachute opened", has_lifted and not is_up_at_timer),
+    ("The logger ran", is_up_at_timer),
+    ("fence", is_outside),
+    ("Brought back", not is_outside),
+    ("The pressure ran out", flown.end().bottle.water > 0),
+  ]
+}
+
+// Checks what the report says of a launch, follows each piece of its advice, and returns those.
 fn follow(launch: Setup, day: Day) -> List<Advice> {
+  attempt = survey.Survey.after(day, [launch]).attempts[0]
+  said = remarks(attempt.flight, day)
+  report = ([headline(attempt)] + said).join(" ")
+  untrue =
+    statements(attempt.flight).filter(((phrase, holds)) => report.contains(phrase) and not holds)
+  expect untrue.map(((phrase, _)) => (phrase, launch)) == []
+
   var followed = List<Advice>()
-  for remark in remarks(flight.fly(launch, day), day) {
+  for remark in said {
     given = Advice.all.filter(advice => remark.contains(wording(advice)))
 
     // A new or reworded piece of advice has to be added to the table.
