@@ -20,7 +20,8 @@ pub fn headline(attempt: Attempt) -> Text {
   }
 
   if not attempt.taken.is_empty() { return "Already had {heights(attempt.taken)}" }
-  if is_dud(flown) { return "No lift-off" }
+  if not has_lifted(flown) { return "No lift-off" }
+  if is_dud(flown) { return "Only a hop" }
   if logger.span(flown) is none {
     "Down before the parachute opened"
   } else {
@@ -35,6 +36,8 @@ pub fn remarks(flown: Flight, day: Day) -> List<Text> {
 }
 
 fn heights(readings: [Reading]) -> Text { words.heights(readings.map(it => it.height)) }
+
+fn has_lifted(flown: Flight) -> Bool { flown.peak().height() > 0.0 }
 
 fn is_dud(flown: Flight) -> Bool { flown.peak().height() < 1.0 }
 
@@ -78,7 +81,8 @@ fn on_water(flown: Flight, day: Day) -> Text? {
   match coach.balance(flown.setup, day) {
     :too_little_water => "With more water, the same strokes would fly higher."
     :too_much_water => "With less water, the same strokes would fly higher."
-    :about_right if is_dud(flown) => "The thrust couldn't lift its weight. Pump more."
+    :about_right if not has_lifted(flown) => "The thrust couldn't lift its weight. Pump more."
+    :about_right if is_dud(flown) => "The thrust barely lifted it. Pump more."
     :about_right => none
   }
 }

@@ -216,3 +216,9 @@ test "a rocket that hops isn't told that it never lifted off" {
   expect 0.8 < peak(Setup { water: 200, strokes: 3, tilt: 35, timer: 10 }, :monday) < 1.0
   expect told(200, 3, 35, 10) == ["Only a hop", "The thrust barely lifted it. Pump more."]
 }
+
+test "a rocket that's down just as its timer goes off logged nothing" {
+  launch = Setup { water: 150, strokes: 19, tilt: -10, timer: 30 }
+  expect flight.fly(launch, :monday).landing().ms == 3000
+  expect told(150, 19, -10, 30)[0] == "Down before the parachute opened"
+}

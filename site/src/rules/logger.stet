@@ -89,9 +89,9 @@ fn passes(from: Sample, to: Sample, height: F64) -> Bool {
 
 // The lowest and the highest that the logger ran at, or none if the rocket landed before it began.
 pub fn span(flight: Flight) -> (F64, F64)? {
-  claim if flight.landing().ms < flight.setup.timer * 100 { result is none }
+  claim if flight.landing().ms <= flight.setup.timer * 100 { result is none }
 
-  if flight.landing().ms < flight.setup.timer_ms() { return none }
+  if flight.landing().ms <= flight.setup.timer_ms() { return none }
   logged = flight.samples.filter(sample => is_logging(flight.setup, sample.ms))
   heights = logged.map(sample => sample.height())
   (try heights.min(), try heights.max())
