@@ -97,3 +97,18 @@ test "the highest launch lands where it did when it was saved" {
   landings = Day.all.map(day => flight.fly(highest, day).landing().body.position.x.to_fixed(3))
   expect landings == ["47.676", "102.216", "-74.162", "23.457", "54.814"]
 }
+
+// In the first version, the second launch flew too high to read 10 m, so no score was saved.
+test "a saved day that its launches now complete has its stars, and keeps them" with test_tabs {
+  launches =
+    `{"water":800,"strokes":20,"tilt":0,"timer":32},{"water":200,"strokes":31,"tilt":0,"timer":15}`
+  tab = open_blank_tab()
+  tab.store(:local, "diary", `{"entries":{"monday":{"launches":[` + launches + "]}}}")
+  tab.visit("/")
+  expect tab.count(css(".discovery .earned")) == 2
+  expect stars(tab) == [2, 0, 0, 0, 0]
+  tab.click("Fly Monday again")
+  tab.click(css("dialog .danger"))
+  tab.reload()
+  expect notebook(tab) == "No readings yet" and stars(tab) == [2, 0, 0, 0, 0]
+}
