@@ -83,11 +83,16 @@ pub fn Diary.start_over(edit self, day: Day) {
 
 // A day that has never been completed has none.
 pub fn Diary.best_stars(self, day: Day) -> Int {
+  // A day that's complete has at least the stars for its strokes, whatever score was saved.
+  claim if @survey(day).is_complete() { result >= stars(day, @survey(day).strokes_used()) }
+
   @entry(day).best.map(used => stars(day, used)) else 0
 }
 
 // The next day that has never been completed, going round to Monday after Friday.
 pub fn Diary.unfinished_after(self, day: Day) -> Day? {
+  claim if result is some(next) { not @survey(next).is_complete() }
+
   Day.all
     .filter(it => @entry(it).best is none)
     .min_by(it => (Int(it) - Int(day) - 1).floor_mod(Day.all.size))
