@@ -74,11 +74,24 @@ pub fn Diary.launch(edit self, day: Day, setup: Setup) -> Bool {
 
 // The day gets its whole allowance back, and loses its readings. Its best result stays.
 pub fn Diary.start_over(edit self, day: Day) {
-  claim @entry(day).launches.is_empty() and @entry(day).best == (old self).entry(day).best
+  claim @entry(day).launches.is_empty() and @best(day) == (old self).best(day)
   claim @survey(day).strokes_left == day.allowance and @survey(day).attempts.is_empty()
   claim agree_except_on(day, self, old self)
 
-  if edit @entries.get(day.name) is some(entry) { entry.launches.clear() }
+  best = @best(day)
+  if edit @entries.get(day.name) is some(entry) { entry = Entry { best } }
+}
+
+// The fewest strokes that have completed the day. The saved launches count as well as the saved
+// score, since a change to the physics can complete a day that had been left unfinished.
+pub fn Diary.best(self, day: Day) -> Int? {
+  claim if not @survey(day).is_complete() { result == @entry(day).best }
+  claim if @entry(day).best is some(score) { result is some(fewest) and fewest <= score }
+
+  (saved, current) = (@entry(day).best, @survey(day))
+  if not current.is_complete() { return saved }
+  used = current.strokes_used()
+  min(used, saved else used)
 }
 
 // A day that has never been completed has none.
@@ -86,7 +99,7 @@ pub fn Diary.best_stars(self, day: Day) -> Int {
   // A day that's complete has at least the stars for its strokes, whatever score was saved.
   claim if @survey(day).is_complete() { result >= stars(day, @survey(day).strokes_used()) }
 
-  @entry(day).best.map(used => stars(day, used)) else 0
+  @best(day).map(used => stars(day, used)) else 0
 }
 
 // The next day that has never been completed, going round to Monday after Friday.
@@ -94,7 +107,7 @@ pub fn Diary.unfinished_after(self, day: Day) -> Day? {
   claim if result is some(next) { not @survey(next).is_complete() }
 
   Day.all
-    .filter(it => @entry(it).best is none)
+    .filter(it => @best(it) is none)
     .min_by(it => (Int(it) - Int(day) - 1).floor_mod(Day.all.size))
 }
 
