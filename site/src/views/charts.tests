@@ -107,3 +107,19 @@ test "the weight line falls with the water, and each reading is a dot on the hei
     expect is_painted(tab, ".height canvas", x, y, 0xfff3c4)
   }
 }
+
+test "a graph's moments can be stepped through from the keyboard, until the focus leaves" {
+  tab = open_tab("/")
+  fly(tab, 800, 20, 0, 32)
+  tab.focus("Launch")
+  for _ in 0..4 {
+    if tab.count(css(".height :focus")) == 0 { tab.press("tab") }
+  }
+
+  expect tab.count(css(".height :focus")) == 1
+  for _ in 0..32 { tab.press("right") }
+  expect captions(tab)[1] == "44.1 m at 3.2 s"
+  expect tab.texts(css(".close-up p")) == ["44.1 m up"]
+  tab.press("tab")
+  expect tab.texts(css(".close-up p")) == ["800 mL at 3.4 bar"]
+}
