@@ -123,3 +123,40 @@ test "a graph's moments can be stepped through from the keyboard, until the focu
   tab.press("tab")
   expect tab.texts(css(".close-up p")) == ["800 mL at 3.4 bar"]
 }
+
+// The times that the two captions name, such as "0.25 s".
+fn moments(tab: BrowserTab) -> List<Text> {
+  captions(tab).filter_map(caption => caption.cut_text(" at ").1.map(time => "{time}"))
+}
+
+test "every moment that pointing at any picture shows can be reached by Tab and the arrows" {
+  set_time_limit(2m)
+  (water, strokes) = each((400, 7), (1200, 6))
+  tab = open_tab("/")
+  fly(tab, water, strokes, 0, 14)
+
+  var pointed = Set<Text>()
+  for picture in [".close-up", ".field", ".air", ".thrust", ".height"] {
+    canvas = css("{picture} canvas")
+    box = tab.bounding_box(canvas)
+    for eighth in 1..8 {
+      tab.point_at(canvas, box.width * F64(eighth) / 8.0, box.height * 0.7)
+      for moment in moments(tab) { pointed.add(moment) }
+    }
+  }
+
+  expect pointed.size > 8
+  tab.hover(css("h1"))
+  tab.focus("Launch")
+  while tab.count(css(".logbook :focus")) == 0 {
+    tab.press("tab")
+    var last = List<Text>()
+    while captions(tab) != last {
+      last = captions(tab)
+      for moment in moments(tab) { _ = pointed.swap_remove(moment) }
+      tab.press("right")
+    }
+  }
+
+  expect pointed.size == 0
+}
