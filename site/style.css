@@ -69,15 +69,17 @@ canvas { display: block; width: 100%; height: 100%; min-height: 0 }
 .panel h2 { margin: 0; font-size: 1rem; font-weight: 700 }
 
 .chart {
+  position: relative;
   display: grid;
   grid-template-rows: auto minmax(0, 1fr);
   margin: 0;
 
   figcaption { padding: 10px 14px 0; color: inherit; font-size: inherit; text-align: left }
   figcaption span { color: var(--muted-foreground); font-variant-numeric: tabular-nums }
+  &:has(:focus-visible) { outline: 2px solid var(--primary); outline-offset: 2px }
 }
 
-.air { grid-area: air; position: relative; grid-template-rows: minmax(0, 1fr) }
+.air { grid-area: air; grid-template-rows: minmax(0, 1fr) }
 .air figcaption { position: absolute; inset: 0 0 auto; display: flex; justify-content: space-between; align-items: baseline }
 .thrust { grid-area: thrust }
 .height { grid-area: height }

@@ -1,5 +1,5 @@
-// The picture of the air, and the two graphs of a flight. Pointing at either of those shows that
-// moment of the flight everywhere.
+// The picture of the air, and the two graphs of a flight. Pointing at either of those, or stepping
+// along it with the arrow keys, shows that moment of the flight everywhere.
 import ../club
 import ../paint/air
 import ../paint/graphs { Graph }
@@ -42,6 +42,14 @@ pub view ThrustChart() {
       on.pointermove={if club.shown is some(it) { inspect(event, graphs.thrust_time(it.flight)) }}
       on.pointerleave={club.inspect(none)}
     />
+    if club.shown is some(it) {
+      <Stepper
+        label="Moment of the thrust"
+        said={caption(thrust_caption)}
+        step_ms={10}
+        end_ms={it.flight.burnout().ms}
+      />
+    }
   </figure>
 }
 
@@ -55,7 +63,33 @@ pub view HeightChart() {
       on.pointermove={if club.shown is some(it) { inspect(event, graphs.height_time(it.flight)) }}
       on.pointerleave={club.inspect(none)}
     />
+    if club.shown is some(it) {
+      <Stepper
+        label="Moment of the flight"
+        said={caption(height_caption)}
+        step_ms={100}
+        end_ms={it.flight.end().ms}
+      />
+    }
   </figure>
+}
+
+// A slider that's only for the keyboard. The graph's own mark shows where it has got to.
+view Stepper(label: Str, said: Str, step_ms: Int, end_ms: Int) {
+  last_step = end_ms.ceil_div(step_ms)
+
+  <input
+    type="range"
+    class="sr-only"
+    aria-label={label}
+    aria-valuetext={said}
+    min="0"
+    max={last_step}
+    value={min((@graph.marked_ms else 0) / step_ms, last_step)}
+    on.focus={club.inspect(0)}
+    on.input={club.inspect(value * step_ms)}
+    on.blur={club.inspect(none)}
+  />
 }
 
 fn inspect(event: PointerEvent, time: Axis) {

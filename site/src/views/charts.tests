@@ -131,7 +131,7 @@ fn moments(tab: BrowserTab) -> List<Text> {
 
 test "every moment that pointing at any picture shows can be reached by Tab and the arrows" {
   set_time_limit(2m)
-  (water, strokes) = each((400, 7), (1200, 6))
+  (water, strokes) = each((200, 10), (100, 1))
   tab = open_tab("/")
   fly(tab, water, strokes, 0, 14)
 
