@@ -1,7 +1,7 @@
 // What players have already saved. Their launches are flown again on each visit, so if a change
 // makes one of these tests fail, it takes readings away from people who had earned them.
 import json
-import test_tabs { BrowserTab, css, open_blank_tab }
+import test_tabs { BrowserTab, css, open_blank_tab, role }
 import ./helpers { fly, notebook, open_day, stars }
 import ./rules/survey { Survey }
 import ./rules/flight
@@ -111,4 +111,15 @@ test "a saved day that its launches now complete has its stars, and keeps them" 
   tab.click(css("dialog .danger"))
   tab.reload()
   expect notebook(tab) == "No readings yet" and stars(tab) == [2, 0, 0, 0, 0]
+}
+
+test "a player whose saved week can't be read is told so, and its text is kept" with test_tabs {
+  damaged = saved_week.utf8_lossy().replace(`"strokes":36`, `"strokes":41`)
+  tab = open_blank_tab()
+  tab.store(:local, "diary", damaged)
+  tab.visit("/")
+  expect stars(tab) == [0, 0, 0, 0, 0] and tab.count(role(:alert), showing: "couldn't be read") == 1
+  fly(tab, 400, 12, 0, 20)
+  expect tab.stored(:local, "diary.unread") == damaged
+  expect tab.count(role(:alert), showing: "couldn't be read") == 0
 }
