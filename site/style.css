@@ -26,6 +26,8 @@ canvas { display: block; width: 100%; height: 100%; min-height: 0 }
   h1 { margin: 0 auto 0 0; font-size: 1.35rem; font-weight: 800 }
 }
 
+.page > .alert { margin: 0 0 12px }
+
 .panel {
   min-width: 0;
   overflow: hidden;

@@ -36,6 +36,11 @@ view Page() {
         <Icon name={if sound.is_muted { icons.volume_x } else { icons.volume_2 }}/>
       </button>
     </header>
+    if club.is_diary_unreadable {
+      <p class="alert warning" role="alert">
+        "Your saved week couldn't be read. Launching will start a new one in its place."
+      </p>
+    }
     <tabs.Panel id="week" class="board">
       <CloseUp/>
       <section class="controls panel" tabindex="-1">

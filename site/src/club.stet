@@ -16,6 +16,7 @@ const first_setup = Setup { water: 400, strokes: 12, tilt: 0, timer: 20 }
 const longest_frame_ms = 250.0
 
 live saved = storage.slot("diary", Diary(), on.outside_change: show_latest())
+pub live is_diary_unreadable = @saved.is_unreadable
 
 pub var day = @saved.value.latest_day
 pub var next = latest_setup(@saved.value.latest_day)
