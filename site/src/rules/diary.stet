@@ -96,6 +96,9 @@ pub fn Diary.best(self, day: Day) -> Int? {
 
 // A day that has never been completed has none.
 pub fn Diary.best_stars(self, day: Day) -> Int {
+  claim (result == 0) == (@best(day) is none)
+  claim (result == 3) == (@best(day) is some(fewest) and fewest <= day.par)
+
   // A day that's complete has at least the stars for its strokes, whatever score was saved.
   claim if @survey(day).is_complete() { result >= stars(day, @survey(day).strokes_used()) }
 

@@ -25,6 +25,9 @@ pub fn Sample.seconds(self) -> F64 { F64(@ms) / 1000.0 }
 pub type Flight { pub readonly setup: Setup, pub readonly samples: List<Sample> }
   // A flight ends on the ground, after its water or its pressure has run out.
   claim @samples.last() is some(last) and last.height() == 0.0 and last.bottle.is_spent()
+  // It starts with the water that was poured and the strokes that were paid for, and gains no more.
+  claim @samples[0].bottle == Bottle.pumped(@setup.water, @setup.strokes)
+  claim only_drains(@samples)
   // Thrust that has ended never starts again.
   claim has_no_second_burn(@samples)
   // A rocket that comes down stays where it fell, even if it's still thrusting.
@@ -32,6 +35,13 @@ pub type Flight { pub readonly setup: Setup, pub readonly samples: List<Sample> 
   // Time moves forward from the launch, with a sample at each tenth of a second, so no step
   // straddles the start or the end of the logging.
   claim keeps_time(@samples)
+
+spec fn only_drains(samples: [Sample]) -> Bool {
+  every i in 1..samples.size {
+    (from, to) = (samples[i - 1].bottle, samples[i].bottle)
+    to.water <= from.water and to.pressure <= from.pressure
+  }
+}
 
 spec fn has_no_second_burn(samples: [Sample]) -> Bool {
   every later in 0..samples.size {
@@ -145,12 +155,18 @@ pub fn Flight.peak(self) -> Sample {
   claim any sample in @samples { identical(sample, result) }
   claim every sample in @samples { not (sample.height() > result.height()) }
 
-  @samples.max_by(sample => sample.height()) else @end()
+  @samples.max_by(sample => sample.height()) else panic("a flight has samples")
 }
 
 // The first moment at which there's no thrust.
 pub fn Flight.burnout(self) -> Sample {
-  @samples.first_where(sample => sample.bottle.is_spent()) else @end()
+  claim any at, sample in @samples {
+    identical(sample, result)
+      and sample.bottle.thrust() == 0
+      and every earlier in 0..at { @samples[earlier].bottle.thrust() > 0 }
+  }
+
+  @samples.first_where(sample => sample.bottle.is_spent()) else panic("a flight ends spent")
 }
 
 // The latest sample at or before this time.

@@ -13,7 +13,7 @@ pub fn is_logging(setup: Setup, ms: Int) -> Bool {
 }
 
 pub spec fn reaches(flight: Flight, height: Int) -> Bool {
-  any sample in flight.samples { sample.height() >= F64(height) }
+  any sample in flight.samples { sample.body.position.y >= F64(height) }
 }
 
 // Whether the step that ends at this sample goes past the height, up or down, and any part of that

@@ -107,6 +107,11 @@ pub fn Survey.launch(edit self, setup: Setup) -> Bool {
     @attempts.last() is some(latest) and identical(latest.flight, flight.fly(setup, @day))
   }
 
+  // What it's said to have logged is what its logger read.
+  claim if result and @attempts.last() is some(latest) {
+    identical(latest.taken, logger.readings(latest.flight, @day))
+  }
+
   // Earlier flights and their readings are never lost.
   claim if result {
     identical(@attempts[..@attempts.size - 1], old @attempts[..])
@@ -165,4 +170,8 @@ pub fn Survey.is_complete(self) -> Bool {
   @missing_heights().is_empty()
 }
 
-pub fn Survey.strokes_used(self) -> Int { @day.allowance - @strokes_left }
+pub fn Survey.strokes_used(self) -> Int {
+  claim result == @attempts.sum(attempt => attempt.flight.setup.strokes)
+
+  @day.allowance - @strokes_left
+}
