@@ -11,32 +11,43 @@ A science club wants to know the temperature of the air above its field, and all
 
 Choose the water, the pump strokes, the tilt and the parachute's timer, and press Launch. When the parachute opens, a logger runs for 4 seconds and reads each dashed line that the rocket passes. Land inside the fence, and those readings fill in the picture of the air. Read every line before the day's strokes run out. Fewer strokes earn more stars.
 
-There are five days, each with its own wind and something different to find out. Point at a graph to see that moment of the flight, or watch any flight again from the logbook.
+There are five days, each with its own wind and something different to find out. Point at a graph, or Tab to it and use the arrow keys, to see that moment of the flight. Watch any flight again from the logbook.
+
+## Questions for the owner
+
+1. **Should the physics be made exact, at the cost of some saved readings?** Two errors of one step are left, since saved launches are flown again on each visit. Mending them without that cost would mean saving a version with each launch, and keeping both sets of physics.
+   - With 250 mL or more, the step in which the water runs out pushes for its whole 2 ms, which adds under 3% to the height. In a sample, 2.5% of such launches that bring back readings owe one to that, and about as many miss one by it.
+   - A rocket lands below its last place in the air. So about 1 in 1,700 launches that bring back readings would have come down outside the fence, by up to 8 cm.
+2. **Should a saved score be checked?** It's taken on trust, so editing the browser's storage can give any stars. Checking it would mean saving the launches that earned it.
+3. **Should one bad entry cost the whole week?** If any of the saved text can't be read, the page says so and starts an empty diary. The old text is kept under "diary.unread", but the page can't bring it back. It could keep the days that do read.
+4. **Is it enough that two tabs usually agree?** If both launch within a few milliseconds, one launch may be lost. Saving each launch under its own key would close that.
+5. **Should starting over in mid-air keep that flight's stars?** It does, if the flight would have completed the day.
+6. **Should each day remember sliders that were moved but not launched?** Coming back to a day puts them at its latest launch.
 
 ## The rules, and what's proved
 
 These hold for every input, by `stet prove`. They take for granted that a flight comes to an end, which is only tested.
 
-- **Thrust ends when the water or the pressure runs out.** At each step of a flight, the thrust is above zero exactly when both are left, and once it has ended it never starts again. How that thrust moves the rocket is only tested.
-- **A rocket stays where it first comes down,** even if it's still thrusting. That's the place that has to be inside the fence, which is 25 m from the stand on each side.
-- **The logger reads each wanted height that the rocket passes in the 4 seconds after its parachute opens, and no other.** Each reading has that day's temperature for its height. Looking that up in the weather's table is only tested, at every wanted height.
+- **Thrust ends when the water or the pressure runs out.** At each step of a flight, the thrust is above zero exactly when both are left, and once it has ended it never starts again. A flight starts with the bottle for its own water and strokes, and gains no water or pressure after that. How much pressure a stroke gives, and how the thrust moves the rocket, are only tested.
+- **A rocket stays where it first comes down,** even if it's still thrusting. That moment is its landing, and that's the place that has to be inside the fence, which is 25 m from the stand on each side.
+- **The logger reads each wanted height that the rocket passes in the 4 seconds after its timer goes off, and no other.** Each reading has that day's temperature for its height. Looking that up in the weather's table is only tested, at every wanted height, and so is that the parachute opens on the timer.
 - **A reading is kept only for a height that was reached, on a flight that landed inside the fence.** The notebook has exactly the heights that such flights logged, and a later launch never removes one. A day is complete exactly when all of its wanted heights are there. That none is listed twice is only tested.
 - **The allowance is a whole number that never goes negative.** The strokes left and the strokes spent always add up to the day's allowance. A launch is refused exactly when it needs more than is left or the day is complete.
 - **The diary, which is what's saved, records each accepted launch and no refused one.** A refused launch changes nothing in it. Flying a day's recorded launches again gives the same flights, readings and strokes left. Launching or starting over leaves the other days alone.
-- **A day's best stars never fall.** Its best score changes only when it's completed for the first time or in fewer strokes, and three stars are for the par or less. Where two stars end is only tested.
+- **No launch or fresh start lowers a day's best stars, and a day that's complete has its stars.** A launch changes the best score only by completing the day for the first time or in fewer strokes, and three stars are for the par or less. Where two stars end is only tested.
 - **When the coach finds too little or too much water, 50 mL more or less does fly higher,** with the other sliders left alone. That's checked on every call, by flying it, and the coach keeps quiet if it doesn't. That the coach ever speaks is only tested, and so are its words and the rest of the advice.
-- **Start over never runs without a yes** from its dialog, and nothing writes to the browser's storage but launching, starting over and the sound switch. These rest on Stet's experimental model of a page. That the page hands the diary the day and the launch that are on show is only tested.
+- **Start over never runs without a yes** from its dialog, and nothing writes to the browser's storage but launching, starting over and the sound switch. These rest on Stet's experimental model of a page. That the page hands the diary the day and the launch that are on show, and saves just what the diary makes of them, is only tested.
 
 ## What's only tested
 
-- The physics. The air is compared with the adiabatic law. Every upright launch that the sliders allow, with the timer at 7.0 s, peaks within 3% of a separate, finer model on every day, or within 5 mm if it barely leaves the stand. Tilted flights have no such model. Generated flights all land within 40 seconds. It's a toy: the weather is made up, and the air that's left after the water gives no push.
+- The physics. The air is compared with the adiabatic law. Every upright launch that the sliders allow, with the timer at 7.0 s, peaks within 3% of a separate, finer model on every day, or within 5 mm if it barely leaves the stand. Off the rail, each step of generated flights, tilted or not, is checked against Newton's law. Generated flights all land within 40 seconds. It's a toy: the weather is made up, and the air that's left after the water gives no push.
 - That each day can be finished with three stars.
-- The advice. Tests follow every piece that's given on 3,240 launches across the week, and on generated ones, and check that it does what it says. Advice to tilt, or to pump a dud, may take several notches. The warning that a height is out of reach is compared with the best launches for each number of strokes.
+- The advice. Tests follow every piece that's given on 3,240 launches across the week, and on generated ones, and check that it does what it says, and that what the report says of the lift-off, the parachute and the fence is true. Advice to tilt, or to pump a dud, may take several notches. The warning that a height is out of reach is compared with the best launches for each number of strokes.
 - Saving, reloading, two tabs, and interrupting a flight. A finished week, as the first version saved it, is opened and still has its readings and stars. Recorded results for other launches notice a change to the physics or the weather.
-- What the page shows. Tests read back its figures, and sample pixels of the field, the close-up, the graphs and the picture of the air. The scenery was only looked at.
+- What the page shows. Tests read back its figures, and sample pixels of the field, the close-up, the graphs and the picture of the air. They also check that the keyboard reaches the moments that pointing at a graph shows. The scenery was only looked at.
 - Which noises a flight makes, and when. Nobody has listened to them.
 
-The sliders' limits are checked at run time, as saved text is read. If it breaks one, the page starts with an empty diary. A saved best score is taken on trust.
+The sliders' limits are checked at run time, as saved text is read.
 
 ## Choices that the brief left open
 
@@ -46,7 +57,7 @@ The sliders' limits are checked at run time, as saved text is read. If it breaks
 - A safety valve holds the pressure at 8 bar, and strokes beyond that are still spent.
 - A launch is paid for and saved at once, and its readings show when it lands. Leaving in mid-air skips to the landing.
 - Starting a day over gives back its allowance and clears its readings. Its best stars stay.
-- The browser saves the launches and each day's best score. Flights are worked out again on each visit, so a change to the physics changes what old launches found. That has happened once: launches with 200 mL or less flew up to 14% too high in the first version, so a saved one may now miss a height. If two tabs launch within a few milliseconds, one launch may be lost.
+- The browser saves the launches and each day's best score. Flights are worked out again on each visit, so a change to the physics changes what old launches found. That has happened once: launches with 200 mL or less flew up to 14% too high in the first version, so a saved one may now miss a height, or read one that it missed.
 
 ## The code
 
