@@ -85,7 +85,8 @@ pub fn Diary.start_over(edit self, day: Day) {
 // The fewest strokes that have completed the day. The saved launches count as well as the saved
 // score, since a change to the physics can complete a day that had been left unfinished.
 pub fn Diary.best(self, day: Day) -> Int? {
-  claim if not @survey(day).is_complete() { result == @entry(day).best }
+  claim result == @entry(day).best
+    or @survey(day).is_complete() and result == some(@survey(day).strokes_used())
   claim if @entry(day).best is some(score) { result is some(fewest) and fewest <= score }
 
   (saved, current) = (@entry(day).best, @survey(day))
