@@ -40,3 +40,15 @@ test "the notebook has each height at most once, with that day's temperature" (
   expect (heights(survey) + survey.missing_heights()).sorted() == day.wanted_heights()
   expect survey.readings().all(it => it.celsius == day.temperature_at(F64(it.height)))
 }
+
+test "a rocket isn't pushed past 40 m by water that has already gone" {
+  launch = Setup { water: 300, strokes: 35, tilt: 0, timer: 28 }
+  survey = Survey.after(:monday, [launch])
+  expect 39.4 < survey.attempts[0].flight.peak().height() < 40.0 and heights(survey) == [30]
+  expect heights(Survey.after(:monday, [Setup { ..launch, strokes: 36 }])) == [30, 40]
+}
+
+test "nor past 60 m, with a larger fill" {
+  survey = Survey.after(:thursday, [Setup { water: 500, strokes: 37, tilt: 0, timer: 27 }])
+  expect survey.attempts[0].flight.peak().height() < 60.0 and heights(survey) == [50]
+}
