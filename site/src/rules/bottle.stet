@@ -43,6 +43,13 @@ pub fn Bottle.thrust(self) -> Int {
   if @water == 0 { 0 } else { 2 * nozzle_area * @pressure }
 }
 
+// Whether this is the push that's given by the water that leaves in this long, rounded up to a
+// micronewton. A whole jet gives the whole thrust, half as much water gives half, and none gives none.
+pub spec fn Bottle.pays_for(self, push: Int, ms: u8) -> Bool {
+  used = @water - @drained(ms).water
+  (push - 1) * @jet_volume(ms) < @thrust() * used <= push * @jet_volume(ms)
+}
+
 // The average thrust over this long, which is less if the water runs out on the way.
 pub fn Bottle.mean_thrust(self, ms: u8) -> Int {
   claim 0 <= result <= @thrust() and (result == 0) == (@thrust() == 0)

@@ -107,6 +107,14 @@ fn step(now: Sample, setup: Setup, day: Day) -> Sample {
     (push != 0) == (now.bottle.water > 0 and now.bottle.pressure > 0)
   }
 
+  // No water that isn't there gives any push, however much was poured.
+  claim before motion.moved(_, push, _, seconds) {
+    push == 0
+      or now.bottle.pays_for(push, thrust_step_ms) and seconds == F64(thrust_step_ms) / 1000.0
+  }
+
+  claim result.bottle == now.bottle.drained(thrust_step_ms)
+
   // Coasting steps end on round times, so that one of them falls exactly on the timer.
   ms = if now.bottle.is_spent() { coast_step_ms - now.ms % coast_step_ms } else { thrust_step_ms }
   around = Surroundings {

@@ -98,21 +98,27 @@ test "a parachute that brings the rocket back to its stand holds it up all the w
   expect flight.at(flight.landing().ms - 1).body.velocity.y.is_near(-4.7, 0.1)
 }
 
+// The momentum that the water carried off between two samples, for each second between them.
+fn jet_newtons(from: Sample, to: Sample) -> F64 {
+  kilograms = (from.bottle.milliliters() - to.bottle.milliliters()) / 1000.0
+  jet_speed = (F64(from.bottle.pressure) / 500.0).sqrt()
+  kilograms * jet_speed / (to.seconds() - from.seconds())
+}
+
 // Newton's second law for each step of a flight, from the textbook's forces. The rail is the first
-// meter, and the step in which the thrust ends is left to the test of the peaks.
+// meter.
 fn check_forces(choice: Setup, day: Day) {
   samples = fly(choice, day).samples
   off_rail = samples.find_where(it => it.body.position.length() >= 1.0) else return
   for i in off_rail + 1..samples.size {
     (from, to) = (samples[i - 1], samples[i])
     if to.height() == 0.0 { return }
-    if to.bottle.is_spent() and not from.bottle.is_spent() { continue }
 
     mass = 0.12 + from.bottle.milliliters() / 1000.0
     opened = ((from.seconds() - F64(choice.timer) / 10.0) / 0.5).clamp(0.0, 1.0)
     air = (from.body.velocity + to.body.velocity) / 2.0 - Vector { x: day.wind_at(from.height()) }
     drag = air * (air.length() * (0.00085 + 0.05 * opened))
-    thrust = Vector.leaning(from.body.velocity.lean()) * from.bottle.newtons()
+    thrust = Vector.leaning(from.body.velocity.lean()) * jet_newtons(from, to)
     expected = (thrust - drag) / mass - Vector { y: 9.81 }
     found = (to.body.velocity - from.body.velocity) / (to.seconds() - from.seconds())
     expect (found - expected).length() < 0.5 + 0.05 * drag.length() / mass
@@ -130,5 +136,29 @@ test "that holds wherever it lands" {
     for tilt in -setup.max_tilt..=setup.max_tilt {
       check_forces(Setup { water, strokes, tilt, timer }, day)
     }
+  }
+}
+
+// The rail has no drag, so this is exact but for a jet's being rounded to whole microliters.
+fn check_rail(choice: Setup, day: Day) {
+  samples = fly(choice, day).samples
+  for i in 1..samples.size {
+    (from, to) = (samples[i - 1], samples[i])
+    if not from.body.is_on_rail or to.height() == 0.0 { return }
+
+    mass = 0.12 + from.bottle.milliliters() / 1000.0
+    nose = Vector.leaning(F64(choice.tilt).to_radians())
+    expected = nose * (jet_newtons(from, to) / mass - 9.81 * nose.y)
+    found = (to.body.velocity - from.body.velocity) / (to.seconds() - from.seconds())
+    expect (found - expected).length() < 0.02 / mass
+  }
+}
+
+test "every fill is pushed by just the water that leaves it, on the rail and off it" {
+  strokes = each(8, 23, 40)
+  for water in 0..=setup.max_water {
+    choice = Setup { water, strokes, tilt: 0, timer: 70 }
+    check_rail(choice, :monday)
+    check_forces(choice, :monday)
   }
 }
