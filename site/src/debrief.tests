@@ -8,14 +8,14 @@ fn told(water: Water, strokes: Strokes, tilt: Tilt, timer: Timer) -> List<Text> 
 
 test "a good flight says what it brought back" {
   expect told(800, 20, 0, 32)
-    == ["Brought back 30 and 40 m", "The logger ran between 44.1 m and 27.1 m."]
+    == ["Brought back 30 and 40 m", "The logger ran between 43.9 m and 26.8 m."]
 }
 
 test "a flight over the fence says which way to tilt, and that 20 m was just missed" {
-  expect told(800, 20, 20, 32) == [
+  expect told(800, 20, 20, 31) == [
     "Lost 30 m over the fence",
-    "It landed 24 m past the right fence. Tilt more to the left.",
-    "The logger ran between 37.8 m and 20.1 m.",
+    "It landed 23 m past the right fence. Tilt more to the left.",
+    "The logger ran between 37.7 m and 20.5 m.",
   ]
   expect told(800, 20, -30, 70)[..2]
     == ["Over the fence", "It landed 44 m past the left fence. Tilt more to the right."]
@@ -41,7 +41,7 @@ test "each kind of dud has its own reason" {
 test "a flight that logs above Monday's heights, with the valve open" {
   expect told(1300, 40, 0, 40) == [
     "No wanted height logged",
-    "The logger ran between 69.8 m and 52.5 m.",
+    "The logger ran between 69.7 m and 52.5 m.",
     "With less water, the same strokes would fly higher.",
     "The safety valve opened at 8.0 bar, and let the extra air out.",
   ]
@@ -201,8 +201,8 @@ test "a timer isn't advised if the slider doesn't go that low" {
 }
 
 test "more water isn't advised if an early parachute would waste it" {
-  launch = Setup { water: 700, strokes: 28, tilt: -21, timer: 10 }
-  expect peak(Setup { ..launch, water: 750 }, :monday) < peak(launch, :monday)
+  launch = Setup { water: 850, strokes: 28, tilt: -21, timer: 10 }
+  expect peak(Setup { ..launch, water: 900 }, :monday) < peak(launch, :monday)
   expect follow(launch, :monday) == [:later_timer]
 }
 

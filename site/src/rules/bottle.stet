@@ -44,7 +44,8 @@ pub fn Bottle.thrust(self) -> Int {
 }
 
 // Whether this is the push that's given by the water that leaves in this long, rounded up to a
-// micronewton. A whole jet gives the whole thrust, half as much water gives half, and none gives none.
+// micronewton. A whole jet gives the whole thrust, half as much water gives half, and none gives
+// none.
 pub spec fn Bottle.pays_for(self, push: Int, ms: u8) -> Bool {
   used = @water - @drained(ms).water
   (push - 1) * @jet_volume(ms) < @thrust() * used <= push * @jet_volume(ms)

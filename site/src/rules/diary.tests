@@ -2,10 +2,10 @@
 pub fn solution(day: Day) -> List<Setup> {
   match day {
     :monday => [choose(800, 20, 0, 32), choose(600, 13, 0, 25)]
-    :tuesday => [choose(600, 12, 0, 20), choose(1100, 23, -9, 44)]
-    :wednesday => [choose(600, 17, -6, 34), choose(1100, 27, 6, 48)]
-    :thursday => [choose(600, 9, -18, 20), choose(1000, 19, 6, 40), choose(1100, 30, 0, 48)]
-    :friday => [choose(600, 12, 0, 22), choose(1000, 25, -15, 44), choose(1100, 36, -9, 48)]
+    :tuesday => [choose(600, 13, 0, 20), choose(1100, 24, -9, 47)]
+    :wednesday => [choose(600, 18, -6, 37), choose(1100, 28, 6, 50)]
+    :thursday => [choose(600, 9, -18, 20), choose(1000, 20, 6, 44), choose(1100, 30, 0, 48)]
+    :friday => [choose(600, 13, -3, 22), choose(1000, 26, -15, 46), choose(1100, 36, -8, 48)]
   }
 }
 

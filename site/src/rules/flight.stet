@@ -8,11 +8,6 @@ import ./weather { Day }
 const thrust_step_ms = 2
 const coast_step_ms = 20
 
-// Less water than this, in milliliters, is gone in so few steps that the last one has to push only
-// for as long as its water lasts. With more, pushing for that whole step adds under 3% to the
-// height, and correcting it would take readings away from launches that players have saved.
-const short_burn_water = 250
-
 const unfolding_ms = 500.0
 
 // The rocket at one moment, this many milliseconds after the launch.
@@ -123,9 +118,7 @@ fn step(now: Sample, setup: Setup, day: Day) -> Sample {
     canopy: canopy(setup, now.ms),
   }
 
-  is_short_burn = setup.water < short_burn_water
-  thrust = if is_short_burn { now.bottle.mean_thrust(u8(ms)) } else { now.bottle.thrust() }
-  body = motion.moved(now.body, thrust, around, F64(ms) / 1000.0)
+  body = motion.moved(now.body, now.bottle.mean_thrust(u8(ms)), around, F64(ms) / 1000.0)
   Sample { ms: now.ms + ms, body, bottle: now.bottle.drained(u8(ms)) }
 }
 

@@ -35,7 +35,7 @@ test "every upright flight peaks within 3% of the textbook's answer, or within 5
 }
 
 test "too little water and too much both fly lower than a balance" {
-  balanced = upright(800, 15).peak().height()
+  balanced = upright(900, 15).peak().height()
   expect upright(200, 15).peak().height() < balanced / 2.0
   expect upright(1500, 15).peak().height() < balanced / 2.0
 }

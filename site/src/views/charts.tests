@@ -15,7 +15,7 @@ test "the captions say what ended the thrust, and where the flight peaked" {
   tab = open_tab("/")
   expect captions(tab) == ["no flight yet", "no flight yet"]
   fly(tab, 800, 20, 0, 40)
-  expect captions(tab) == ["water gone at 0.64 s", "peak of 44.1 m at 3.2 s"]
+  expect captions(tab) == ["water gone at 0.64 s", "peak of 43.9 m at 3.2 s"]
   fly(tab, 1200, 6, 0, 40)
   expect captions(tab)[0] == "pressure gone at 1.73 s"
   fly(tab, 0, 6, 0, 40)
@@ -55,8 +55,8 @@ test "pointing at a graph shows that moment in the close-up, until the pointer l
   fly(tab, 800, 20, 0, 32)
   (x, y) = pixel(tab, ".height canvas", 3.22 / 15.0, 0.5)
   tab.point_at(css(".height canvas"), x, y)
-  expect captions(tab)[1] == "44.1 m at 3.2 s"
-  expect tab.texts(css(".close-up p")) == ["44.1 m up"]
+  expect captions(tab)[1] == "43.9 m at 3.2 s"
+  expect tab.texts(css(".close-up p")) == ["43.9 m up"]
   tab.hover(css("h1"))
   expect tab.texts(css(".close-up p")) == ["800 mL at 3.4 bar"]
 }
@@ -118,8 +118,8 @@ test "a graph's moments can be stepped through from the keyboard, until the focu
 
   expect tab.count(css(".height :focus")) == 1
   for _ in 0..32 { tab.press("right") }
-  expect captions(tab)[1] == "44.1 m at 3.2 s"
-  expect tab.texts(css(".close-up p")) == ["44.1 m up"]
+  expect captions(tab)[1] == "43.9 m at 3.2 s"
+  expect tab.texts(css(".close-up p")) == ["43.9 m up"]
   tab.press("tab")
   expect tab.texts(css(".close-up p")) == ["800 mL at 3.4 bar"]
 }

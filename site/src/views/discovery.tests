@@ -12,7 +12,7 @@ test "a whole week, from Monday's first launch to the last star" {
     expect tab.is_visible(stories.discovery(day))
   }
 
-  expect tab.is_visible("Friday took 73 strokes.")
+  expect tab.is_visible("Friday took 75 strokes.")
   tab.reload()
   expect tab.is_visible("The week is done, with 15 of 15 stars.") and stars(tab) == [3, 3, 3, 3, 3]
 }

@@ -19,15 +19,15 @@ test "a flight is written down when it lands, and the flights can be sorted" {
     "20",
     "20° right",
     "3.2 s",
-    "37.9 m",
+    "37.7 m",
     "49 m right",
-    "Lost 30 m over the fence",
+    "Lost 20 and 30 m over the fence",
     "Watch",
   ]
   expect column(tab, 1) == ["1", "2"] and tab.is_disabled("Watch flight 1")
   tab.click("Skip to the landing")
   tab.click("Peak")
-  expect column(tab, 6) == ["6.8 m", "6.8 m", "37.9 m"]
+  expect column(tab, 6) == ["6.7 m", "6.7 m", "37.7 m"]
 }
 
 test "watching a flight again costs nothing, and the graphs stay with it until the next launch" {
@@ -38,7 +38,7 @@ test "watching a flight again costs nothing, and the graphs stay with it until t
   wait(300ms)
   expect tab.is_visible("Pumping…") and tab.is_visible("2 of 4 read")
   tab.click("Skip to the landing")
-  expect tab.is_visible("peak of 44.1 m at 3.2 s") and allowance(tab) == "73 of 100 strokes left"
+  expect tab.is_visible("peak of 43.9 m at 3.2 s") and allowance(tab) == "73 of 100 strokes left"
   tab.click("Watch flight 1")
   fly(tab, 400, 12, 0, 20)
   expect tab.texts(css(".report h2")) == ["Brought back 10 m"]
