@@ -162,3 +162,9 @@ test "every fill is pushed by just the water that leaves it, on the rail and off
     check_forces(choice, :monday)
   }
 }
+
+test "a rocket that's drifting as it lands comes down beyond its last place in the air" {
+  (tilt, meters, within) = each((28, 25.04, 0.005), (27, 24.8, 0.05))
+  flight = fly(Setup { water: 150, strokes: 23, tilt, timer: 11 }, :friday)
+  expect flight.landing().body.position.x.is_near(meters, within)
+}

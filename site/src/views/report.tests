@@ -1,5 +1,5 @@
 import test_tabs { BrowserTab, css, open_tab, wait }
-import ../helpers { fly, set_up }
+import ../helpers { allowance, fly, notebook, open_day, set_up }
 
 with test_tabs
 
@@ -67,4 +67,17 @@ test "a rocket that crashes while it's thrusting is said to be down at once" {
   expect heading(tab) == "The air drives the water out, in slow motion…"
   wait(500ms)
   expect heading(tab) == "It's on the ground."
+}
+
+test "a rocket whose path meets the ground 4 cm past the fence loses its reading" {
+  tab = open_tab("/")
+  open_day(tab, "Friday")
+  fly(tab, 150, 23, 28, 11)
+  expect heading(tab) == "Lost 10 m over the fence"
+  expect tab.is_visible("It landed 1 m past the right fence. Tilt more to the left.")
+  expect notebook(tab) == "No readings yet" and allowance(tab) == "207 of 230 strokes left"
+
+  fly(tab, 150, 23, 27, 11)
+  expect heading(tab) == "Brought back 10 m" and notebook(tab) == "13.0 °C at 10 m"
+  expect tab.texts(css(".logbook tbody td:nth-child(7)")) == ["26 m right", "25 m right"]
 }
