@@ -1,3 +1,4 @@
+import ./survey
 import ./vector { Vector }
 
 fn upright(water: setup.Water, strokes: setup.Strokes, timer: setup.Timer = 70) -> Flight {
@@ -167,4 +168,56 @@ test "a rocket that's drifting as it lands comes down beyond its last place in t
   (tilt, meters, within) = each((28, 25.04, 0.005), (27, 24.8, 0.05))
   flight = fly(Setup { water: 150, strokes: 23, tilt, timer: 11 }, :friday)
   expect flight.landing().body.position.x.is_near(meters, within)
+}
+
+// Takes the step after this sample again with the ground out of the way, and closes in on the place
+// where it passes the ground's level.
+fn where_path_meets_ground(from: Sample, ms: u8, choice: Setup, day: Day) -> F64 {
+  up = Vector { y: 100.0 }
+  raised = Body { ..from.body, position: from.body.position + up }
+  around = Surroundings {
+    kilograms: from.bottle.kilograms(),
+    wind: day.wind_at(from.height()),
+    canopy: canopy(choice, from.ms),
+  }
+
+  through = motion.moved(raised, from.bottle.mean_thrust(ms), around, F64(ms) / 1000.0)
+  var above = from.body.position, below = through.position - up
+  for _ in 0..50 {
+    middle = (above + below) / 2.0
+    if middle.y > 0.0 { above = middle } else { below = middle }
+  }
+
+  above.x
+}
+
+// Returns how far from the stand the rocket's path meets the ground.
+fn check_landing(choice: Setup, day: Day) -> F64 {
+  attempt = survey.Survey.after(day, [choice]).attempts[0]
+  landing = attempt.flight.landing()
+  last = attempt.flight.samples.last_where(it => it.height() > 0.0)
+  x = last.map(it => where_path_meets_ground(it, u8(landing.ms - it.ms), choice, day)) else 0.0
+  expect landing.body.position.x.is_near(x, 1e-9)
+  expect attempt.kept == if x.abs() <= 25.0 { attempt.taken } else { [] }
+  x.abs()
+}
+
+test "a rocket lands where its path meets the ground, and that decides its readings" (
+  choice: Setup,
+  day: Day,
+) {
+  _ = check_landing(choice, day)
+}
+
+// Generated launches seldom land within a step of the fence.
+test "that holds just inside the fence, and just outside it" {
+  day = each(Day.all)
+  var distances = List<F64>()
+  for strokes in 8..=setup.max_strokes {
+    for tilt in -setup.max_tilt..=setup.max_tilt {
+      distances.push(check_landing(Setup { water: 500, strokes, tilt, timer: 22 }, day))
+    }
+  }
+
+  expect distances.any(it => 24.9 < it <= 25.0) and distances.any(it => 25.0 < it < 25.1)
 }

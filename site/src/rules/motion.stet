@@ -35,12 +35,27 @@ pub fn moved(body: Body, thrust: Int, around: Surroundings, seconds: F64) -> Bod
 
   position = body.position + (body.velocity + velocity) * (seconds / 2.0)
   if position.y <= 0.0 {
-    return Body { ..body, position: Vector { x: body.position.x }, velocity: Vector {} }
+    return Body { ..body, position: landing_place(body.position, position), velocity: Vector {} }
   }
 
   // Off the rail, the fins keep the nose pointing the way that the rocket is going.
   lean = if body.is_on_rail { body.lean } else { velocity.lean() }
   Body { position, velocity, lean, is_on_rail: body.is_on_rail and position.length() < rail_length }
+}
+
+// Where a step that ends on or under the ground meets it. The path is straight within a step.
+fn landing_place(from: Vector, to: Vector) -> Vector {
+  claim result.y == 0.0
+
+  // It's on that straight line, to within rounding. No flight goes anywhere near this far.
+  claim if from.x.abs() <= 1000.0
+      and to.x.abs() <= 1000.0
+      and 1e-9 <= from.y <= 1000.0
+      and -1000.0 <= to.y <= 0.0 {
+    ((result.x - from.x) * (from.y - to.y) - (to.x - from.x) * from.y).abs() <= 1e-8
+  }
+
+  Vector { x: from.x }
 }
 
 // This form is exact for drag alone, so it stays steady when the parachute opens at speed.
