@@ -108,7 +108,7 @@ test "launches find as much as they did when this was recorded" {
 test "the highest launch lands where it did when this was recorded" {
   highest = Setup { water: 1000, strokes: 40, tilt: 5, timer: 42 }
   landings = Day.all.map(day => flight.fly(highest, day).landing().body.position.x.to_fixed(3))
-  expect landings == ["47.495", "101.799", "-73.676", "23.078", "55.081"]
+  expect landings == ["47.501", "101.818", "-73.677", "23.056", "55.160"]
 }
 
 // In the first version, the second launch flew too high to read 10 m, so no score was saved.

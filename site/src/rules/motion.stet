@@ -55,7 +55,9 @@ fn landing_place(from: Vector, to: Vector) -> Vector {
     ((result.x - from.x) * (from.y - to.y) - (to.x - from.x) * from.y).abs() <= 1e-8
   }
 
-  Vector { x: from.x }
+  // A rocket that hasn't left the ground stays put.
+  if from.y == 0.0 { return from }
+  Vector { x: from.x + (to.x - from.x) * (from.y / (from.y - to.y)) }
 }
 
 // This form is exact for drag alone, so it stays steady when the parachute opens at speed.
