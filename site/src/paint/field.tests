@@ -1,5 +1,5 @@
 import test_tabs { BrowserTab, css, open_tab, wait }
-import ../helpers { fly, is_painted, set_up }
+import ../helpers { fly, is_painted, open_day, set_up }
 import ../rules/flight
 import ../rules/setup
 
@@ -62,4 +62,60 @@ test "the landing is marked as the rocket hits, even if it's still thrusting" wi
   expect not has_mark(tab, 9.76, 0, 0x14663a, below: 11)
   wait(500ms)
   expect has_mark(tab, 9.76, 0, 0x14663a, below: 11)
+}
+
+// The middle of each run of pixels along a line that pass a test.
+fn runs(length: F64, holds: fn(F64) -> Bool) -> List<F64> {
+  var middles = List<F64>(), start: F64? = none
+  for i in 0..length.to_int_clamped() {
+    if holds(F64(i)) {
+      start = start else F64(i)
+    } else if start.take() is some(first) {
+      middles.push((first + F64(i)) / 2.0)
+    }
+  }
+
+  middles
+}
+
+// Whatever the scale is, this reads it from the picture: across from the two fences' white lines,
+// and up from the heights' white labels.
+test "a flight that lands far away is all in the picture, with both fences and every height"
+    with test_tabs {
+  set_time_limit(2m)
+  (width, height) = each((1280, 720), (390, 800))
+  tilt = each(20, -35)
+  tab = open_tab("/")
+  tab.resize(width, height)
+  open_day(tab, "Friday")
+  fly(tab, 1100, 36, tilt, 40)
+  wait(100ms)
+
+  canvas = css(".field canvas")
+  box = tab.bounding_box(canvas)
+  ground = box.height - 44.0
+  fences = runs(box.width, x => tab.color_at(canvas, x, ground + 40.0).b > 140)
+  labels = runs(ground, y => is_painted(tab, ".field canvas", 12, y, 0xffffff))
+  expect fences.size == 2 and labels.size == 8
+  (stand, across) = ((fences[0] + fences[1]) / 2.0, (fences[1] - fences[0]) / 50.0)
+  up = (ground - labels[0]) / 80.0
+
+  attempt =
+    Survey.after(:friday, [setup.Setup { water: 1100, strokes: 36, tilt, timer: 40 }]).attempts[0]
+  flown = attempt.flight
+  path = flown.samples.map(it => (stand + it.body.position.x * across, ground - it.height() * up))
+  expect path.count(((x, y)) => not (0.0 < x < box.width and y > 0.0)) == 0
+  inset = tab.bounding_box(css(".close-up"))
+  expect path.count(
+    ((x, y)) => 0.0 <= box.x + x - inset.x <= inset.width
+      and 0.0 <= box.y + y - inset.y <= inset.height
+  ) == 0
+
+  landing = stand + flown.landing().body.position.x * across
+  expect is_painted(tab, ".field canvas", landing, ground + 11.0, 0xc0281b)
+  expect attempt.taken.size == 2
+  for reading in attempt.taken {
+    x = stand + flown.at(reading.ms).body.position.x * across
+    expect is_painted(tab, ".field canvas", x, ground - F64(reading.height) * up, 0xfff3c4)
+  }
 }
