@@ -1,4 +1,4 @@
-import test_tabs { becomes_true, css, open_tab, wait }
+import test_tabs { BrowserTab, becomes_true, css, open_tab, wait }
 import ./helpers { allowance, fly, open_day, set_up, slider }
 
 with test_tabs
@@ -108,6 +108,29 @@ test "the page fits a phone, a tablet and a laptop, with the field and Launch on
   expect launch.y + launch.height <= F64(height) and tab.bounding_box(css(".field")).y >= 0.0
   fly(tab, 1300, 40, 10, 25)
   expect not tab.overflows_horizontally(css("html"))
+}
+
+fn overlap(tab: BrowserTab, first: Str, second: Str) -> Bool {
+  (a, b) = (tab.bounding_box(css(first)), tab.bounding_box(css(second)))
+  a.x < b.x + b.width and b.x < a.x + a.width and a.y < b.y + b.height and b.y < a.y + a.height
+}
+
+// A path can go anywhere in the field's picture.
+test "the close-up covers none of the field or its controls, on a screen of any width" {
+  set_time_limit(2m)
+  tab = open_tab("/")
+  fly(tab, 800, 20, 0, 32)
+  var others: List<Text> = [".field", ".sliders", ".allowance", ".launch"]
+  if each(false, true) {
+    fly(tab, 600, 13, 0, 25)
+    others = [".field", ".discovery > p:last-of-type", ".discovery .primary", ".discovery button:last-child"]
+  }
+
+  for width in [320, 390, 550, 700, 701, 1120, 1121, 1280, 1920] {
+    tab.resize(width, 800)
+    expect tab.bounding_box(css(".close-up")).width > 80.0
+    expect (width, others.filter(other => overlap(tab, ".close-up", other))) == (width, [])
+  }
 }
 
 test "the sound stays off once it's been turned off" {

@@ -26,6 +26,10 @@ pub data Scene {
   seconds: F64,
 }
 
+fn Scene.camera(self, width: F64, height: F64) -> Camera {
+  Camera(width, height, @notebook.day).following(@pose.sample.body.position.x)
+}
+
 pub fn paint(pen: Pen, scene: Scene) {
   day = scene.notebook.day
   is_done = scene.notebook.is_complete()
@@ -33,7 +37,7 @@ pub fn paint(pen: Pen, scene: Scene) {
   // The sky is far away, so it stays put when the camera follows the rocket.
   centered = Camera(pen.width, pen.height, day)
   centered.in_meters(pen, () => sky.draw(pen, centered, day, scene.seconds))
-  camera = centered.following(scene.pose.sample.body.position.x)
+  camera = scene.camera(pen.width, pen.height)
   camera.in_meters(pen, () => {
     schoolyard.draw(pen, camera, day, scene.seconds)
     children.draw(pen, is_done or scene.pose.sample.height() > 0.0, scene.seconds)

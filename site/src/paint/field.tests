@@ -1,7 +1,8 @@
 import test_tabs { BrowserTab, css, open_tab, wait }
 import ../helpers { fly, is_painted, open_day, set_up }
 import ../rules/flight
-import ../rules/setup
+import ../rules/setup { Setup }
+import ../rules/weather { Day }
 
 // The pixel for a place on Monday, when the picture is 55 m high and the stand is in the middle.
 fn pixel(tab: BrowserTab, x: F64, height: F64) -> (F64, F64) {
@@ -21,7 +22,7 @@ test "readings and the landing are marked where they happened" with test_tabs {
   tab.resize(1400, 800)
   fly(tab, 800, 20, tilt, 32)
   wait(100ms)
-  flown = flight.fly(setup.Setup { water: 800, strokes: 20, tilt, timer: 32 }, :monday)
+  flown = flight.fly(Setup { water: 800, strokes: 20, tilt, timer: 32 }, :monday)
   for height in [30.0, 40.0] {
     passing = flown.samples.last_where(it => it.height() > height) else panic("it reaches 40 m")
     expect has_mark(tab, passing.body.position.x, height, 0xfff3c4)
@@ -100,8 +101,7 @@ test "a flight that lands far away is all in the picture, with both fences and e
   (stand, across) = ((fences[0] + fences[1]) / 2.0, (fences[1] - fences[0]) / 50.0)
   up = (ground - labels[0]) / 80.0
 
-  attempt =
-    Survey.after(:friday, [setup.Setup { water: 1100, strokes: 36, tilt, timer: 40 }]).attempts[0]
+  attempt = Survey.after(:friday, [Setup { water: 1100, strokes: 36, tilt, timer: 40 }]).attempts[0]
   flown = attempt.flight
   path = flown.samples.map(it => (stand + it.body.position.x * across, ground - it.height() * up))
   expect path.count(((x, y)) => not (0.0 < x < box.width and y > 0.0)) == 0
@@ -117,5 +117,65 @@ test "a flight that lands far away is all in the picture, with both fences and e
   for reading in attempt.taken {
     x = stand + flown.at(reading.ms).body.position.x * across
     expect is_painted(tab, ".field canvas", x, ground - F64(reading.height) * up, 0xfff3c4)
+  }
+}
+
+// From the field on a small phone to the one on a large screen, in pixels.
+type Width = Int where 300 <= it <= 900
+type Height = Int where 300 <= it <= 720
+
+fn landed(choice: Setup, day: Day) -> Scene {
+  notebook = Survey.after(day, [choice])
+  Scene {
+    notebook: Frozen.of(notebook),
+    shown: Frozen.of(notebook.attempts[0]),
+    cue: none,
+    pose: Pose.waiting(choice),
+    seconds: 0.0,
+  }
+}
+
+// The landing's marker is 14 pixels wide, and so is a reading's.
+fn is_in_picture(camera: Camera, place: Vector) -> Bool {
+  7.0 <= camera.x(place.x) <= camera.width - 7.0 and 0.0 <= camera.y(place.y) <= camera.ground_y
+}
+
+fn check_picture(choice: Setup, day: Day, width: F64, height: F64) {
+  scene = landed(choice, day)
+  camera = scene.camera(width, height)
+  path = scene.notebook.attempts[0].flight.samples.map(sample => sample.body.position)
+  fences = [Vector { x: -25.0 }, Vector { x: 25.0 }]
+  expect (path + fences).first_where(place => not is_in_picture(camera, place)) is none
+
+  // A height's label is 20 pixels tall, and none touches the next or the top of the picture.
+  expect camera.y(10) - camera.y(20) > 21.0 and camera.y(F64(day.top)) > 10.0
+
+  usual = Camera(width, height, day)
+  if path.all(place => is_in_picture(usual, place)) {
+    expect camera.y(10) == usual.y(10)
+    expect (camera.x(10) - camera.x(0)).is_near(usual.x(10) - usual.x(0), 1e-9)
+  } else {
+    // The labels end 76 pixels from the left.
+    expect path.all(place => camera.x(place.x) > 76.0)
+  }
+}
+
+test "a landed flight is all in the picture, at the usual scale if that has room for it" (
+  choice: Setup,
+  day: Day,
+  width: Width,
+  height: Height,
+) {
+  check_picture(choice, day, F64(width), F64(height))
+}
+
+test "that holds for the highest flights and the farthest, on each shape of screen" {
+  day = each(Day.all)
+  for (width, height) in [(304.0, 300.0), (374.0, 368.0), (476.0, 562.0), (644.0, 416.0)] {
+    for tilt in -setup.max_tilt..=setup.max_tilt by 5 {
+      for timer in 10..=70 by 10 {
+        check_picture(Setup { water: 1000, strokes: 40, tilt, timer }, day, width, height)
+      }
+    }
   }
 }
