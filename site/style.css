@@ -104,7 +104,8 @@ canvas { display: block; width: 100%; height: 100%; min-height: 0 }
   }
 }
 
-/* On a phone, the close-up is an inset, so that the field and the controls share one screen. */
+/* On a phone, the close-up is an inset, so that the field and the controls share one screen. It
+   goes in a corner of the controls, since a flight's path can go anywhere in the field. */
 @media (max-width: 700px) {
   .page { padding: 0 8px 24px }
   .masthead { gap: 0; padding: 4px 0 8px }
@@ -125,8 +126,11 @@ canvas { display: block; width: 100%; height: 100%; min-height: 0 }
     gap: 8px;
   }
 
-  .close-up { grid-area: field; z-index: 1; place-self: start end; width: 92px; height: 92px; margin: 8px }
+  .close-up { grid-area: controls; z-index: 1; place-self: end start; width: 92px; height: 92px; margin: 12px }
   .close-up p { display: none }
+  .controls :is(.allowance, .launch, footer) { width: calc(100% - 104px); margin-left: auto }
+  .controls footer { min-height: 96px }
+  .controls :is(.launch, footer button) { white-space: normal; line-height: 1.15 }
   .skip { top: auto; bottom: 6px; right: 6px }
 }
 .logbook td:nth-last-child(2) { white-space: normal }

@@ -76,6 +76,7 @@ view Field() {
     notebook: club.notebook,
     shown: club.shown,
     cue: club.cue,
+    played: club.played,
     pose: club.pose,
     seconds: club.breeze_seconds,
   }

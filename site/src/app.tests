@@ -123,12 +123,18 @@ test "the close-up covers none of the field or its controls, on a screen of any 
   var others: List<Text> = [".field", ".sliders", ".allowance", ".launch"]
   if each(false, true) {
     fly(tab, 600, 13, 0, 25)
-    others = [".field", ".discovery > p:last-of-type", ".discovery .primary", ".discovery button:last-child"]
+    others = [
+      ".field",
+      ".discovery > p:last-of-type",
+      ".discovery .primary",
+      ".discovery button:last-child",
+    ]
   }
 
   for width in [320, 390, 550, 700, 701, 1120, 1121, 1280, 1920] {
     tab.resize(width, 800)
     expect tab.bounding_box(css(".close-up")).width > 80.0
+    expect not tab.overflows_horizontally(css(".controls"))
     expect (width, others.filter(other => overlap(tab, ".close-up", other))) == (width, [])
   }
 }

@@ -1,5 +1,5 @@
 // The picture of the air: a layer for each wanted height, which gets its color once it's been read,
-// and a line through the temperatures. Its heights line up with the field's.
+// and a line through the temperatures. Its heights line up with the field's, at its usual scale.
 import ../rules/logger { Reading }
 import ../rules/survey { Survey }
 import ../rules/weather { Day, spacing }

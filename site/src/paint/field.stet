@@ -17,27 +17,36 @@ const rocket_length = 5.5
 
 const faded_trails = 4
 
-// The seconds keep the clouds and the wind moving.
+// The cue is the moment that's drawn, which may be one that was pointed at in a graph, and `played`
+// is how far the show has got. The seconds keep the clouds and the wind moving.
 pub data Scene {
   notebook: Frozen<Survey>,
   shown: Frozen<Attempt>?,
   cue: Cue?,
+  played: Cue?,
   pose: Pose,
   seconds: F64,
 }
 
+// It follows the rocket until that lands, and then takes in the whole flight.
 fn Scene.camera(self, width: F64, height: F64) -> Camera {
-  Camera(width, height, @notebook.day).following(@pose.sample.body.position.x)
+  usual = Camera(width, height, @notebook.day)
+  if @shown is some(shown)
+      and playback.seen_ms(shown.flight, @played) >= shown.flight.landing().ms {
+    return usual.showing(shown.flight.samples.map(sample => sample.body.position))
+  }
+
+  usual.following(@pose.sample.body.position.x)
 }
 
 pub fn paint(pen: Pen, scene: Scene) {
   day = scene.notebook.day
   is_done = scene.notebook.is_complete()
-
-  // The sky is far away, so it stays put when the camera follows the rocket.
-  centered = Camera(pen.width, pen.height, day)
-  centered.in_meters(pen, () => sky.draw(pen, centered, day, scene.seconds))
   camera = scene.camera(pen.width, pen.height)
+
+  // The sky is far away, so it stays put when the camera moves sideways.
+  centered = Camera { ..camera, stand_x: pen.width / 2.0, squeeze: 1.0 }
+  centered.in_meters(pen, () => sky.draw(pen, centered, day, scene.seconds))
   camera.in_meters(pen, () => {
     schoolyard.draw(pen, camera, day, scene.seconds)
     children.draw(pen, is_done or scene.pose.sample.height() > 0.0, scene.seconds)

@@ -130,6 +130,7 @@ fn landed(choice: Setup, day: Day) -> Scene {
     notebook: Frozen.of(notebook),
     shown: Frozen.of(notebook.attempts[0]),
     cue: none,
+    played: none,
     pose: Pose.waiting(choice),
     seconds: 0.0,
   }
@@ -178,4 +179,16 @@ test "that holds for the highest flights and the farthest, on each shape of scre
       }
     }
   }
+}
+
+test "the camera follows a flight until it lands, and then stays still for a look at its graphs" {
+  after = landed(Setup { water: 1100, strokes: 36, tilt: 20, timer: 40 }, :friday)
+  flown = after.notebook.attempts[0].flight
+  cue = Cue.flying(flown.landing().ms - 1)
+  pointed = Scene { ..after, cue, pose: Pose.at(flown, cue) }
+  expect pointed.camera(374, 368) == after.camera(374, 368)
+  expect Scene { ..pointed, played: cue }.camera(374, 368)
+    == Camera(374, 368, :friday).following(pointed.pose.sample.body.position.x)
+  expect Scene { ..after, played: :flying(flown.landing().ms) }.camera(374, 368)
+    == after.camera(374, 368)
 }

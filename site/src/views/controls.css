@@ -29,4 +29,10 @@ form { display: flex; height: 100%; flex-direction: column; gap: 12px; padding: 
   .sliders { grid-template-columns: repeat(2, minmax(0, 1fr)) }
   .slider span { flex-wrap: wrap; gap: 0 6px }
   .slider b { width: 100% }
+
+  /* The close-up leaves no room for Start over beside the count, so it goes beside the bar. */
+  .allowance { grid-template-rows: auto 22px; align-items: center; gap: 0 }
+  .allowance p { grid-column: 1 / -1 }
+  .allowance .bar { grid-area: 2 / 1 }
+  .allowance .link { margin-left: 10px }
 }
