@@ -11,25 +11,16 @@ A science club wants to know the temperature of the air above its field, and all
 
 Choose the water, the pump strokes, the tilt and the parachute's timer, and press Launch. When the parachute opens, a logger runs for 4 seconds and reads each dashed line that the rocket passes. Land inside the fence, and those readings fill in the picture of the air. Read every line before the day's strokes run out. Fewer strokes earn more stars.
 
-There are five days, each with its own wind and something different to find out. Point at a graph, or Tab to it and use the arrow keys, to see that moment of the flight. Watch any flight again from the logbook.
-
-## Questions for the owner
-
-1. **Should the physics be made exact, at the cost of some saved readings?** Two errors of one step are left, since saved launches are flown again on each visit. Mending them without that cost would mean saving a version with each launch, and keeping both sets of physics.
-   - With 250 mL or more, the step in which the water runs out pushes for its whole 2 ms, which adds under 3% to the height. In a sample, 2.5% of such launches that bring back readings owe one to that, and about as many miss one by it.
-   - A rocket lands below its last place in the air. So about 1 in 1,700 launches that bring back readings would have come down outside the fence, by up to 8 cm.
-2. **Should a saved score be checked?** It's taken on trust, so editing the browser's storage can give any stars. Checking it would mean saving the launches that earned it.
-3. **Should one bad entry cost the whole week?** If any of the saved text can't be read, the page says so and starts an empty diary. The old text is kept under "diary.unread", but the page can't bring it back. It could keep the days that do read.
-4. **Is it enough that two tabs usually agree?** If both launch within a few milliseconds, one launch may be lost. Saving each launch under its own key would close that.
-5. **Should starting over in mid-air keep that flight's stars?** It does, if the flight would have completed the day.
-6. **Should each day remember sliders that were moved but not launched?** Coming back to a day puts them at its latest launch.
+There are five days, each with its own wind and something different to find out. Once a flight has landed, the field shows its whole path. Point at a graph, or Tab to it and use the arrow keys, to see that moment of the flight. Watch any flight again from the logbook.
 
 ## The rules, and what's proved
 
 These hold for every input, by `stet prove`. They take for granted that a flight comes to an end, which is only tested.
 
 - **Thrust ends when the water or the pressure runs out.** At each step of a flight, the thrust is above zero exactly when both are left, and once it has ended it never starts again. A flight starts with the bottle for its own water and strokes, and gains no water or pressure after that. How much pressure a stroke gives, and how the thrust moves the rocket, are only tested.
-- **A rocket stays where it first comes down,** even if it's still thrusting. That moment is its landing, and that's the place that has to be inside the fence, which is 25 m from the stand on each side.
+- **No water that isn't there gives any push, however much was poured.** Each step's push is in proportion to the water that leaves in that step, rounded up to a micronewton. How fast the water leaves is only tested.
+- **A rocket stays where it first comes down,** even if it's still thrusting. That moment is its landing, and that's the place that has to be inside the fence, which is 25 m from the stand on each side. Exactly 25 m is inside.
+- **The landing place of a step is where its straight line meets the ground,** to within rounding, for a step within 1 km of the stand that starts at least a nanometer up. That a flight takes its landing from its own last step is only tested.
 - **The logger reads each wanted height that the rocket passes in the 4 seconds after its timer goes off, and no other.** Each reading has that day's temperature for its height. Looking that up in the weather's table is only tested, at every wanted height, and so is that the parachute opens on the timer.
 - **A reading is kept only for a height that was reached, on a flight that landed inside the fence.** The notebook has exactly the heights that such flights logged, and a later launch never removes one. A day is complete exactly when all of its wanted heights are there. That none is listed twice is only tested.
 - **The allowance is a whole number that never goes negative.** The strokes left and the strokes spent always add up to the day's allowance. A launch is refused exactly when it needs more than is left or the day is complete.
@@ -40,11 +31,11 @@ These hold for every input, by `stet prove`. They take for granted that a flight
 
 ## What's only tested
 
-- The physics. The air is compared with the adiabatic law. Every upright launch that the sliders allow, with the timer at 7.0 s, peaks within 3% of a separate, finer model on every day, or within 5 mm if it barely leaves the stand. Off the rail, each step of generated flights, tilted or not, is checked against Newton's law. Generated flights all land within 40 seconds. It's a toy: the weather is made up, and the air that's left after the water gives no push.
+- The physics. The air is compared with the adiabatic law. Every upright launch that the sliders allow, with the timer at 7.0 s, peaks within 3% of a separate, finer model on every day, or within 5 mm if it barely leaves the stand. Each step in the air is checked against Newton's law, with the thrust taken from the water that left: for an upright launch of every fill, and off the rail for generated flights, tilted or not. Landings are compared with where the path meets the ground, for generated flights and on both sides of the fence. Generated flights all land within 40 seconds. It's a toy: the weather is made up, and the air that's left after the water gives no push.
 - That each day can be finished with three stars.
 - The advice. Tests follow every piece that's given on 3,240 launches across the week, and on generated ones, and check that it does what it says, and that what the report says of the lift-off, the parachute and the fence is true. Advice to tilt, or to pump a dud, may take several notches. The warning that a height is out of reach is compared with the best launches for each number of strokes.
-- Saving, reloading, two tabs, and interrupting a flight. A finished week, as the first version saved it, is opened and still has its readings and stars. Recorded results for other launches notice a change to the physics or the weather.
-- What the page shows. Tests read back its figures, and sample pixels of the field, the close-up, the graphs and the picture of the air. They also check that the keyboard reaches the moments that pointing at a graph shows. The scenery was only looked at.
+- Saving, reloading, two tabs, and interrupting a flight. A finished week, as the first version saved it, is opened and still has its stars, and the readings that its launches earn today. A saved day that now lacks a height is flown on. Recorded results for other launches notice a change to the physics or the weather.
+- What the page shows. Tests read back its figures, and sample pixels of the field, the close-up, the graphs and the picture of the air. They also check that the keyboard reaches the moments that pointing at a graph shows. Generated flights, and the highest and farthest, are checked to be all in the field's picture once they've landed, at sizes from a phone's to a large screen's. The close-up is checked to be clear of the field at nine widths. The scenery was only looked at.
 - Which noises a flight makes, and when. Nobody has listened to them.
 
 The sliders' limits are checked at run time, as saved text is read.
@@ -53,11 +44,18 @@ The sliders' limits are checked at run time, as saved text is read.
 
 - The player sets the timer too. It decides which heights are logged, so one high flight can't read the whole sky.
 - Only the landing place counts. A rocket may cross the fence in the air, and a hard landing does no harm.
+- A flight is worked out in steps of 20 ms or less, and its path is straight within a step. The fence, the marker, the report and the logbook all go by where that path meets the ground. The landing's time is the end of that step.
 - A day's weather is the same on every flight, so the same launch always does the same thing.
 - A safety valve holds the pressure at 8 bar, and strokes beyond that are still spent.
 - A launch is paid for and saved at once, and its readings show when it lands. Leaving in mid-air skips to the landing.
-- Starting a day over gives back its allowance and clears its readings. Its best stars stay.
-- The browser saves the launches and each day's best score. Flights are worked out again on each visit, so a change to the physics changes what old launches found. That has happened once: launches with 200 mL or less flew up to 14% too high in the first version, so a saved one may now miss a height, or read one that it missed.
+- The field's camera follows a rocket in the air. Once it lands, the picture takes in the whole path, the landing place and both fences, and stays that way while a graph is looked into. A flight that fits keeps the usual scale. Otherwise the camera slides sideways and pulls back as far as it has to, and then the field's heights may not line up with the picture of the air. Where pulling back would crowd the heights' labels, as for the longest flights on a phone, the picture is narrowed instead, so the path looks steeper than it was.
+- The close-up never covers the field. On a phone it's beside Launch.
+- Sliders that were moved but not launched aren't remembered. Coming back to a day puts them at its latest launch.
+- Starting a day over gives back its allowance and clears its readings. Its best stars stay, and starting over in mid-air keeps the stars that the flight would have earned.
+- The browser saves the launches and each day's best score. There's one set of physics, and saved launches are flown again by it on each visit, so they may gain or lose readings when it changes. A saved best score stays, unless those launches now complete the day in fewer strokes, and then any after that are left out. A day that now lacks a height can be flown on with the strokes that it has left.
+- A saved score is taken on trust, so editing the browser's storage can give any stars.
+- Saved text that can't be read costs the whole week, and the page says so. The old text is kept under "diary.unread", but the page can't bring it back.
+- Two tabs need only usually agree. If both launch within a few milliseconds, one launch may be lost.
 
 ## The code
 
