@@ -13,6 +13,14 @@ Choose the water, the pump strokes, the tilt and the parachute's timer, and pres
 
 There are five days, each with its own wind and something different to find out. Once a flight has landed, the field shows its whole path. Point at a graph, or Tab to it and use the arrow keys, to see that moment of the flight. Watch any flight again from the logbook.
 
+## The wind and the estimate
+
+- Each reading has the wind at its height, and the windsock gives the ground's. The picture of the air shows those winds, and no others. Starting over forgets them with the day's flights.
+- The club takes the wind to change in a straight line between two known heights, and to stay the same above the highest. The estimate is where the launch on the sliders would land in that wind. It's given under the sliders, and marked on the field's ground. It's free, and is hidden while a flight plays and once the day is complete.
+- It says "Will land" if that flight never rises above the line below the lowest unread height, or if the same launch is in the day's logbook, whose landing it then repeats. Otherwise it says "Should land", and names that height. A place over the fence is a warning.
+- The logbook's Expected column has each flight's estimate as it stood at the launch. The report remarks on a landing that was more than 5 m from it.
+- The strokes that three stars take are shown beside the allowance.
+
 ## The rules, and what's proved
 
 These hold for every input, by `stet prove`. They take for granted that a flight comes to an end, which is only tested.
