@@ -6,7 +6,8 @@ import ./weather { Day }
 
 pub const logging_ms = 4000
 
-pub data Reading { height: Int, celsius: F64, ms: Int }
+// The wind is in meters a second toward the right.
+pub data Reading { height: Int, celsius: F64, wind: F64, ms: Int }
 
 pub fn is_logging(setup: Setup, ms: Int) -> Bool {
   setup.timer_ms() <= ms <= setup.timer_ms() + logging_ms
@@ -32,6 +33,7 @@ pub spec fn should_read(flight: Flight, day: Day, height: Int) -> Bool {
 
 pub spec fn is_true(reading: Reading, day: Day) -> Bool {
   identical(reading.celsius, day.temperature_at(F64(reading.height)))
+    and identical(reading.wind, day.wind_at(F64(reading.height)))
 }
 
 pub fn readings(flight: Flight, day: Day) -> List<Reading> {
@@ -60,7 +62,8 @@ pub fn readings(flight: Flight, day: Day) -> List<Reading> {
     }
 
     ms = time_of_passing(flight, height) else continue
-    taken.push(Reading { height, celsius: day.temperature_at(F64(height)), ms })
+    (celsius, wind) = (day.temperature_at(F64(height)), day.wind_at(F64(height)))
+    taken.push(Reading { height, celsius, wind, ms })
   }
 
   taken

@@ -37,7 +37,7 @@ pub type Survey {
       logger.reaches(attempt.flight, reading.height) and lands_inside(attempt.flight)
     }
   }
-  // It's one that the logger should have read, and it has the day's temperature for its height.
+  // It's one that the logger should have read, with the day's temperature and wind for its height.
   claim every attempt in @attempts {
     every reading in attempt.kept {
       logger.should_read(attempt.flight, @day, reading.height) and logger.is_true(reading, @day)
@@ -52,7 +52,7 @@ pub type Survey {
     }
   }
 
-spec fn has_kept(attempts: [Attempt], height: Int) -> Bool {
+pub spec fn has_kept(attempts: [Attempt], height: Int) -> Bool {
   any attempt in attempts {
     any reading in attempt.kept { reading.height == height }
   }

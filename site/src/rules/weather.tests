@@ -17,3 +17,10 @@ test "each wanted height has exactly its own level's temperature" {
   found = day.wanted_heights().map(height => day.temperature_at(F64(height)))
   expect found[..] == temperatures(day)[1..=day.top / 10]
 }
+
+test "the ground and each wanted height have their own level's wind" {
+  day = each(Day.all)
+  for level in 0..=day.top / 10 {
+    expect day.wind_at(F64(level * 10)).is_near(winds(day)[level], 1e-12)
+  }
+}
