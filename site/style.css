@@ -42,7 +42,7 @@ canvas { display: block; width: 100%; height: 100%; min-height: 0 }
     "close-up field   field  air" minmax(0, 1fr)
     "controls field   field  air" 170px
     "controls debrief thrust height" 216px
-    / 300px minmax(0, 1.6fr) minmax(0, 1fr) minmax(0, 1.15fr);
+    / 300px minmax(0, 1.6fr) minmax(0, 1fr) minmax(280px, 1.15fr);
   gap: 12px;
   height: clamp(640px, 100dvh - 76px, 940px);
 }

@@ -26,6 +26,8 @@ pub fn is_painted(tab: BrowserTab, canvas: Str, x: F64, y: F64, color: Int) -> B
 // What the picture of the air says to a screen reader.
 pub fn notebook(tab: BrowserTab) -> Text { tab.name_of(css(".air canvas")) }
 
+pub fn winds_listed(tab: BrowserTab) -> List<Text> { tab.texts(css(".air li")) }
+
 pub fn open_day(tab: BrowserTab, day: Str) { tab.click(css("[role=tab]", showing: day)) }
 
 // The stars on each day's tab.

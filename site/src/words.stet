@@ -25,6 +25,18 @@ pub fn bar(contents: Bottle) -> Text { "{contents.bar().to_fixed(1)} bar" }
 
 pub fn celsius(degrees: F64) -> Text { "{degrees.to_fixed(1)} °C" }
 
+pub fn wind_speed(speed: F64) -> Text {
+  if speed == 0.0 { "calm" } else { "{speed.abs().to_fixed(1)} m/s" }
+}
+
+pub fn wind(speed: F64) -> Text {
+  if speed == 0.0 { wind_speed(speed) } else { "{wind_speed(speed)} to the {side(speed)}" }
+}
+
+pub fn level(height: Int) -> Text {
+  if height == 0 { "the ground" } else { "{height} m" }
+}
+
 pub fn heights(all: [Int]) -> Text {
   last = all.last() else return "none"
   earlier = all[..all.size - 1].map(height => "{height}")

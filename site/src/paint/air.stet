@@ -1,15 +1,20 @@
 // The picture of the air: a layer for each wanted height, which gets its color once it's been read,
-// and a line through the temperatures. Its heights line up with the field's, at its usual scale.
+// a line through the temperatures, and a column of the known winds. Its heights line up with the
+// field's, at its usual scale.
 import ../rules/logger { Reading }
 import ../rules/survey { Survey }
 import ../rules/weather { Day, spacing }
+import ../rules/winds { KnownWind }
 import ../words
 import ./camera { Camera }
 import ./pen { Pen, ink }
 import ./plot { label_gray }
 
+// The temperatures leave this many pixels for the heights on one side, and the winds on the other.
 const left = 66.0
-const right = 26.0
+const right = 90.0
+
+const blank = "#eef1f5"
 
 // The ends of the temperature axis, in whole degrees.
 data Scale { cold: F64, warm: F64 }
@@ -46,7 +51,9 @@ pub fn paint(pen: Pen, notebook: Survey) {
     draw_layer(pen, camera, height, reading.map(it => scale.color(it.celsius)))
   }
 
+  draw_ground(pen, camera)
   draw_curve(pen, camera, scale, readings)
+  for wind in winds.known(notebook) { draw_wind(pen, camera, wind) }
   draw_axis(pen, camera, scale)
 }
 
@@ -58,13 +65,31 @@ fn draw_layer(pen: Pen, camera: Camera, height: Int, color: Text?) {
     y - thickness / 2.0 + 1.0,
     pen.width - 16.0,
     thickness - 2.0,
-    color else "#eef1f5",
+    color else blank,
     radius: 6,
   )
   pen.text("{height} m", 16, y, if color is none { label_gray } else { ink }, :left)
   if color is none {
     pen.text("?", (left + pen.width - right) / 2.0, y, label_gray)
   }
+}
+
+fn draw_ground(pen: Pen, camera: Camera) {
+  pen.box(8, camera.ground_y - 16.0, pen.width - 16.0, 31, blank, radius: 6)
+  pen.text("Wind at the ground", 16, camera.ground_y, ink, :left)
+}
+
+// The speed goes over an arrow that points downwind. Even the lightest wind has room for a head.
+fn draw_wind(pen: Pen, camera: Camera, wind: KnownWind) {
+  (x, y) = (pen.width - 44.0, camera.y(F64(wind.height)))
+  if wind.speed == 0.0 { return pen.text(words.wind_speed(wind.speed), x, y) }
+
+  pen.text(words.wind_speed(wind.speed), x, y - 6.0)
+  half = 4.0 + 3.5 * wind.speed.abs()
+  pen.placed(x, y + 7.0, scale: 1.0.copysign(wind.speed), draw: () => {
+    pen.line([(1.0 - half, 0.0), (half - 5.0, 0.0)], ink, 2)
+    pen.shape([(half, 0.0), (half - 6.0, -4.0), (half - 6.0, 4.0)], ink)
+  })
 }
 
 // The line is dashed across heights that haven't been read, where it's only a guess.
@@ -87,11 +112,11 @@ fn draw_axis(pen: Pen, camera: Camera, scale: Scale) {
   for i in 0..40 {
     celsius = scale.cold + (scale.warm - scale.cold) * F64(i) / 40.0
     width = (pen.width - left - right) / 40.0 + 1.0
-    pen.box(scale.x(pen, celsius), camera.ground_y, width, 8, scale.color(celsius))
+    pen.box(scale.x(pen, celsius), camera.ground_y + 19.0, width, 6, scale.color(celsius))
   }
 
   for celsius in [scale.cold, (scale.cold + scale.warm) / 2.0, scale.warm] {
-    pen.text("{celsius.to_fixed(0)} °C", scale.x(pen, celsius), camera.ground_y + 22.0, label_gray)
+    pen.text("{celsius.to_fixed(0)} °C", scale.x(pen, celsius), camera.ground_y + 34.0, label_gray)
   }
 }
 

@@ -6,6 +6,7 @@ import ../paint/graphs { Graph }
 import ../paint/plot { Axis }
 import ../rules/flight { Flight }
 import ../rules/playback
+import ../rules/winds
 import ../words
 import ./picture { Picture }
 
@@ -29,6 +30,11 @@ pub view AirChart() {
       subject={club.notebook}
       on.paint={air.paint(value, club.notebook.value)}
     />
+    <ul class="sr-only" aria-label="Winds">
+      for wind in winds.known(club.notebook.value) {
+        <li>"Wind at {words.level(wind.height)}: {words.wind(wind.speed)}"</li>
+      }
+    </ul>
   </figure>
 }
 

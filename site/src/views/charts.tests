@@ -1,5 +1,5 @@
 import test_tabs { BrowserTab, css, open_tab, wait }
-import ../helpers { fly, is_painted, notebook, set_up }
+import ../helpers { fly, is_painted, notebook, open_day, set_up, winds_listed }
 
 with test_tabs
 
@@ -86,7 +86,7 @@ test "a reading colors its own layer, and is plotted at its temperature" {
   (at_20, at_30) = (35.0 * per_meter, 25.0 * per_meter)
   expect is_painted(tab, ".air canvas", box.width - 14.0, at_20, 0xeef1f5)
   expect is_painted(tab, ".air canvas", box.width - 14.0, at_30, 0xaeccdc)
-  expect is_painted(tab, ".air canvas", 66.0 + (box.width - 92.0) / 4.0, at_30, 0xffffff)
+  expect is_painted(tab, ".air canvas", 66.0 + (box.width - 156.0) / 4.0, at_30, 0xffffff)
 }
 
 test "the weight line falls with the water, and each reading is a dot on the height graph" {
@@ -159,4 +159,30 @@ test "every moment that pointing at any picture shows can be reached by Tab and 
   }
 
   expect pointed.size == 0
+}
+
+test "a reading's wind is listed with the ground's once the rocket has landed" {
+  tab = open_tab("/")
+  tab.set_frame_rate(4)
+  open_day(tab, "Tuesday")
+  ground = "Wind at the ground: 2.4 m/s to the right"
+  expect winds_listed(tab) == [ground]
+  set_up(tab, 600, 13, 0, 25)
+  tab.click("Launch")
+  wait(9s)
+  expect tab.is_visible("Logged so far: 10 and 20 m") and winds_listed(tab) == [ground]
+  tab.click("Skip to the landing")
+  expect winds_listed(tab)
+    == [ground, "Wind at 10 m: 3.4 m/s to the right", "Wind at 20 m: 3.9 m/s to the right"]
+}
+
+test "no wind is listed for a reading that was lost, or for a height between two that were kept" {
+  tab = open_tab("/")
+  open_day(tab, "Wednesday")
+  ground = "Wind at the ground: calm"
+  fly(tab, 1000, 27, 0, 40)
+  expect tab.is_visible("Lost 50 and 60 m over the fence") and winds_listed(tab) == [ground]
+  fly(tab, 800, 20, 0, 32)
+  expect winds_listed(tab)
+    == [ground, "Wind at 30 m: 2.5 m/s to the left", "Wind at 40 m: 5.5 m/s to the left"]
 }
