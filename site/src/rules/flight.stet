@@ -2,7 +2,7 @@
 import ./bottle { Bottle }
 import ./motion { Body, Surroundings }
 import ./setup { Setup }
-import ./weather { Day }
+import ./weather { Day, Wind }
 
 // The water is gone in a moment, so it needs finer steps than the rest of the flight.
 const thrust_step_ms = 2
@@ -68,6 +68,12 @@ spec fn keeps_time(samples: [Sample]) -> Bool {
 pub fn fly(setup: Setup, day: Day) -> Flight {
   claim result.setup == setup
 
+  fly_in(setup, day.wind())
+}
+
+pub fn fly_in(setup: Setup, wind: Wind) -> Flight {
+  claim result.setup == setup
+
   var now = on_stand(setup)
   var samples: List<Sample> = [now]
   var has_fallen = false
@@ -81,7 +87,7 @@ pub fn fly(setup: Setup, day: Day) -> Flight {
     // Once the rocket has fallen, the steps only drain its bottle.
     invariant has_fallen == any at in 0..samples.size { touches_down(samples, at) }
 
-    var next = step(now, setup, day)
+    var next = step(now, setup, wind)
     if has_fallen { next.body = now.body }
     if next.body.is_on_ground() and not now.body.is_on_ground() { has_fallen = true }
     now = next
@@ -96,7 +102,7 @@ pub fn on_stand(setup: Setup) -> Sample {
   Sample { ms: 0, body, bottle: Bottle.pumped(setup.water, setup.strokes) }
 }
 
-fn step(now: Sample, setup: Setup, day: Day) -> Sample {
+fn step(now: Sample, setup: Setup, wind: Wind) -> Sample {
   // The rocket is pushed exactly while the bottle has both water and pressure.
   claim before motion.moved(_, push, _, _) {
     (push != 0) == (now.bottle.water > 0 and now.bottle.pressure > 0)
@@ -114,7 +120,7 @@ fn step(now: Sample, setup: Setup, day: Day) -> Sample {
   ms = if now.bottle.is_spent() { coast_step_ms - now.ms % coast_step_ms } else { thrust_step_ms }
   around = Surroundings {
     kilograms: now.bottle.kilograms(),
-    wind: day.wind_at(now.height()),
+    wind: wind.at(now.height()),
     canopy: canopy(setup, now.ms),
   }
 

@@ -44,7 +44,14 @@ table winds(day: Day) -> [F64; 9] {
 
 pub fn Day.temperature_at(self, height: F64) -> F64 { value_at(temperatures(self), height) }
 
-pub fn Day.wind_at(self, height: F64) -> F64 { value_at(winds(self), height) }
+// A wind to fly in, which is a day's own or the club's idea of it. Its levels are the tables'.
+pub data Wind { levels: [F64; 9] }
+
+pub fn Wind.at(self, height: F64) -> F64 { value_at(@levels, height) }
+
+pub fn Day.wind(self) -> Wind { Wind { levels: winds(self) } }
+
+pub fn Day.wind_at(self, height: F64) -> F64 { @wind().at(height) }
 
 // Above the last level, the air is the same as at that level.
 fn value_at(levels: [F64; 9], height: F64) -> F64 {

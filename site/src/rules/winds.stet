@@ -1,6 +1,6 @@
-// What the club knows of the day's wind.
+// What the club knows of the day's wind, and what it guesses from that.
 import ./survey { Attempt, Survey }
-import ./weather { Day }
+import ./weather { Day, Wind, spacing }
 
 // The speed is in meters a second toward the right.
 pub data KnownWind { key height: Int, speed: F64 }
@@ -23,4 +23,27 @@ pub fn known_after(day: Day, attempts: [Attempt]) -> List<KnownWind> {
   var winds: List<KnownWind> = [KnownWind { height: 0, speed: day.wind_at(0.0) }]
   winds.append(kept.map(reading => KnownWind { height: reading.height, speed: reading.wind }))
   winds
+}
+
+// The club's idea of the wind. Every known height is a level, so the levels lose nothing of it.
+pub fn idea(winds: [KnownWind]) -> Wind {
+  var levels = [0.0; 9]
+  for level in 0..levels.size { levels[level] = speed_at(winds, level * spacing) }
+  Wind { levels }
+}
+
+// It changes in a straight line between two known heights, and stays the same above the highest.
+fn speed_at(winds: [KnownWind], height: Int) -> F64 {
+  if winds.first_where(it => it.height == height) is some(wind) { return wind.speed }
+  below = winds.last_where(it => it.height < height) else panic("the ground's wind is known")
+  above = winds.first_where(it => it.height > height) else return below.speed
+  fraction = F64(height - below.height) / F64(above.height - below.height)
+  below.speed + (above.speed - below.speed) * fraction
+}
+
+// Until the day is complete, this is one of its wanted heights.
+pub fn lowest_unread(winds: [KnownWind]) -> Int {
+  var height = 0
+  while winds.any(wind => wind.height == height) { height += spacing }
+  height
 }

@@ -22,3 +22,10 @@ test "winds are lost over the fence with their readings" {
   expect not Survey.after(:tuesday, [high]).attempts[0].taken.is_empty()
   expect winds_after(:tuesday, [high]) == [(0, 2.4)]
 }
+
+test "the club's idea is a straight line between known heights, and level above the highest" {
+  wind = idea(known(Survey.after(:wednesday, [high])))
+  for (height, speed) in [(0.0, 0.0), (6.0, -0.5), (24.0, -2.0), (35.0, -4.0), (95.0, -5.5)] {
+    expect wind.at(height).is_near(speed, 1e-12)
+  }
+}
