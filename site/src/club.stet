@@ -3,6 +3,7 @@ import storage
 import widgets/dialog
 import ./paint/pose { Pose }
 import ./rules/diary { Diary }
+import ./rules/estimate { Estimate }
 import ./rules/noises
 import ./rules/playback { Cue }
 import ./rules/setup { Setup }
@@ -43,6 +44,13 @@ pub live revealed = @before_launch else @saved.value
 // The survey counts a flight that's still in the air, and the notebook doesn't.
 pub live survey = Frozen.of(@saved.value.survey(@day))
 pub live notebook = if @is_in_air { Frozen.of(@revealed.survey(@day)) } else { @survey }
+
+// Where the next launch is expected to land, or none while that's hidden.
+pub live next_estimate: Estimate? = if @played is none {
+  estimate.for_next(@notebook.value, @next)
+} else {
+  none
+}
 
 pub live shown_index = @picked else (@survey.attempts.size - 1)
 pub live shown = @survey.attempts.get(@shown_index).map(attempt => Frozen.of(attempt))

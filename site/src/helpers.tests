@@ -17,6 +17,8 @@ pub fn fly(tab: BrowserTab, water: Int, strokes: Int, tilt: Int, timer: Int) {
 
 pub fn allowance(tab: BrowserTab) -> Text { tab.texts(css(".allowance p")).join("") }
 
+pub fn estimated(tab: BrowserTab) -> List<Text> { tab.texts(css(".estimate > *")) }
+
 // Whether a canvas has exactly this color at a point.
 pub fn is_painted(tab: BrowserTab, canvas: Str, x: F64, y: F64, color: Int) -> Bool {
   found = tab.color_at(css(canvas), x, y)

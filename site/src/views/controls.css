@@ -1,4 +1,4 @@
-form { display: flex; height: 100%; flex-direction: column; gap: 12px; padding: 14px 16px 16px }
+form { display: flex; height: 100%; flex-direction: column; gap: 8px; padding: 14px 16px 16px }
 
 .sliders { display: grid; flex: 1; gap: 8px 16px; align-content: space-around }
 
@@ -9,6 +9,12 @@ form { display: flex; height: 100%; flex-direction: column; gap: 12px; padding: 
   b { margin-left: auto; font-variant-numeric: tabular-nums; color: var(--primary-text) }
   input { width: 100%; margin: 0 }
 }
+
+/* It keeps room for its longest words, so that no slider moves while it's being dragged. */
+.estimate { min-height: 3lh; align-content: center; line-height: 1.3 }
+.estimate p { margin: 0; font-weight: 600; color: var(--primary-text) }
+.estimate .outside { color: #b84300 }
+small { display: block; font-size: 13px; line-height: 1.3; color: var(--muted-foreground) }
 
 .allowance { display: grid; grid-template-columns: 1fr auto; align-items: baseline; gap: 4px }
 .allowance p { margin: 0; white-space: nowrap }
@@ -35,4 +41,8 @@ form { display: flex; height: 100%; flex-direction: column; gap: 12px; padding: 
   .allowance p { grid-column: 1 / -1 }
   .allowance .bar { grid-area: 2 / 1 }
   .allowance .link { margin-left: 10px }
+}
+
+@media (375px <= width <= 700px) {
+  .estimate { min-height: 2lh }
 }

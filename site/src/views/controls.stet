@@ -8,6 +8,7 @@ import ../words
 pub view Controls() {
   <form on.submit={club.launch()}>
     <Sliders next={club.next}/>
+    <Expectation/>
     <Allowance/>
     <LaunchButton/>
   </form>
@@ -70,6 +71,21 @@ view Slider(name: Str, icon: icons.Drawing, shown: Str, amount: Int, on.slide: I
       on.input={on.slide(value)}
     />
   </label>
+}
+
+view Expectation() {
+  <div class="estimate" role="status">
+    if club.next_estimate is some(estimate) {
+      verb = if estimate.unread is none { "Will" } else { "Should" }
+      <p class.outside={estimate.is_over_fence()}>
+        "{verb} land {words.landing(estimate.x)}"
+        if estimate.is_over_fence() { ", over the fence" }
+      </p>
+      if estimate.unread is some(height) {
+        <small>"The wind at {height} m hasn't been read."</small>
+      }
+    }
+  </div>
 }
 
 // The striped end of the bar is what the next launch would cost.

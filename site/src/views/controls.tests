@@ -1,0 +1,81 @@
+import test_tabs { css, open_tab, wait }
+import ../helpers { allowance, estimated, fly, open_day, set_up, slider }
+
+with test_tabs
+
+const unread_10 = "The wind at 10 m hasn't been read."
+const unread_30 = "The wind at 30 m hasn't been read."
+
+test "the estimate follows the sliders and the readings, and costs nothing" {
+  tab = open_tab("/")
+  open_day(tab, "Tuesday")
+  set_up(tab, 400, 12, 0, 20)
+  expect estimated(tab) == ["Should land 8 m right", unread_10]
+  expect allowance(tab) == "130 of 130 strokes left" and tab.stored(:local, "diary") is none
+
+  fly(tab, 600, 13, 0, 25)
+  set_up(tab, 400, 12, 0, 20)
+  expect estimated(tab) == ["Will land 11 m right"]
+  set_up(tab, 800, 20, 0, 32)
+  expect estimated(tab) == ["Should land 36 m right, over the fence", unread_30]
+  expect tab.count(css(".estimate .outside")) == 1
+  tab.type(slider("Tilt"), "-17")
+  expect estimated(tab) == ["Should land at the stand", unread_30]
+  expect tab.count(css(".estimate .outside")) == 0
+}
+
+test "a launch that went over the fence will do so again, and can still be made" {
+  tab = open_tab("/")
+  open_day(tab, "Wednesday")
+  set_up(tab, 1000, 27, 0, 40)
+  expect estimated(tab) == ["Should land at the stand", unread_10]
+  fly(tab, 1000, 27, 0, 40)
+  expect estimated(tab) == ["Will land 52 m left, over the fence"]
+  fly(tab, 1000, 27, 0, 40)
+  expect allowance(tab) == "96 of 150 strokes left"
+  tab.type(slider("Tilt"), "1")
+  expect estimated(tab) == ["Should land 3 m right", unread_10]
+}
+
+test "each day has its own estimate, from a dud's to the farthest" {
+  tab = open_tab("/")
+  set_up(tab, 0, 5, 10, 20)
+  expect estimated(tab) == ["Will land at the stand"]
+  fly(tab, 1100, 36, 20, 40)
+  open_day(tab, "Friday")
+  set_up(tab, 1100, 36, 20, 40)
+  expect estimated(tab) == ["Should land 130 m right, over the fence", unread_10]
+}
+
+test "the estimate is hidden while a flight plays, even from the logbook" {
+  tab = open_tab("/")
+  open_day(tab, "Tuesday")
+  set_up(tab, 600, 13, 0, 25)
+  for button in ["Launch", "Watch flight 1"] {
+    tab.click(button)
+    wait(300ms)
+    expect estimated(tab) == []
+    tab.click("Skip to the landing")
+    expect estimated(tab) == ["Will land 16 m right"]
+  }
+}
+
+test "the controls stay still and inside their panel, whatever the estimate says" {
+  set_time_limit(2m)
+  tab = open_tab("/")
+  open_day(tab, "Friday")
+  for width in [320, 375, 390, 820, 1280] {
+    tab.resize(width, 720)
+    var layouts = List<List<F64>>()
+    for water in [0, 1100] {
+      set_up(tab, water, 33, 20, 40)
+      panel = tab.bounding_box(css(".controls"))
+      parts = tab.bounding_boxes(css(".slider input, .launch"))
+      expect parts.all(it => it.y + it.height <= panel.y + panel.height - 12.0)
+      expect not tab.overflows_horizontally(css(".controls"))
+      layouts.push(parts.map(it => (it.y - panel.y).round()))
+    }
+
+    expect (width, layouts[0]) == (width, layouts[1])
+  }
+}
