@@ -40,7 +40,7 @@ canvas { display: block; width: 100%; height: 100%; min-height: 0 }
   display: grid;
   grid-template:
     "close-up field   field  air" minmax(0, 1fr)
-    "controls field   field  air" 210px
+    "controls field   field  air" 230px
     "controls debrief thrust height" 216px
     / 300px minmax(0, 1.6fr) minmax(0, 1fr) minmax(280px, 1.15fr);
   gap: 12px;
@@ -95,7 +95,7 @@ canvas { display: block; width: 100%; height: 100%; min-height: 0 }
   .board {
     grid-template:
       "close-up field" 170px
-      "controls field" 438px
+      "controls field" 458px
       "air      debrief" minmax(150px, auto)
       "air      thrust" 180px
       "air      height" 200px

@@ -120,7 +120,7 @@ test "the close-up covers none of the field or its controls, on a screen of any 
   set_time_limit(2m)
   tab = open_tab("/")
   fly(tab, 800, 20, 0, 32)
-  var others: List<Text> = [".field", ".sliders", ".allowance", ".launch"]
+  var others: List<Text> = [".field", ".sliders", ".estimate", ".allowance", ".launch"]
   if each(false, true) {
     fly(tab, 600, 13, 0, 25)
     others = [

@@ -19,6 +19,7 @@ small { display: block; font-size: 13px; line-height: 1.3; color: var(--muted-fo
 .allowance { display: grid; grid-template-columns: 1fr auto; align-items: baseline; gap: 4px }
 .allowance p { margin: 0; white-space: nowrap }
 .allowance .link { font-size: 0.9rem }
+.allowance small { grid-column: 1 / -1 }
 .allowance b { font-size: 1.3rem }
 
 .bar { grid-column: 1 / -1; display: flex; height: 10px; overflow: hidden; border-radius: 5px; background: #e6e9ee }

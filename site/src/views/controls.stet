@@ -103,6 +103,7 @@ view Allowance() {
       <div class="spare" style.width="{F64(left - cost) * percent}%"></div>
       <div class="cost" style.width="{F64(cost) * percent}%"></div>
     </div>
+    <small>"Three stars take {words.strokes(club.day.par)} or fewer"</small>
   </div>
 }
 

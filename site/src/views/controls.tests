@@ -1,5 +1,6 @@
 import test_tabs { css, open_tab, wait }
 import ../helpers { allowance, estimated, fly, open_day, set_up, slider }
+import ../rules/weather
 
 with test_tabs
 
@@ -77,5 +78,13 @@ test "the controls stay still and inside their panel, whatever the estimate says
     }
 
     expect (width, layouts[0]) == (width, layouts[1])
+  }
+}
+
+test "each day's target for three stars is beside its allowance" {
+  tab = open_tab("/")
+  for i, par in [45, 60, 75, 100, 125] {
+    open_day(tab, weather.Day.all[i].label)
+    expect tab.texts(css(".allowance small")) == ["Three stars take {par} strokes or fewer"]
   }
 }
