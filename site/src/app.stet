@@ -78,6 +78,7 @@ view Field() {
     cue: club.cue,
     played: club.played,
     pose: club.pose,
+    estimate: club.next_estimate,
     seconds: club.breeze_seconds,
   }
 

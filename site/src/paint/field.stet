@@ -1,4 +1,5 @@
 // The wide view of the field and the sky above it.
+import ../rules/estimate { Estimate }
 import ../rules/playback { Cue }
 import ../rules/survey { Attempt, Survey }
 import ../rules/vector { Vector }
@@ -10,6 +11,7 @@ import ./pose { Pose }
 import ./rocket
 import ./schoolyard
 import ./sky
+import ./target
 import ./trail
 
 // At its true size the rocket would be a speck, so it's drawn this many meters long.
@@ -25,6 +27,7 @@ pub data Scene {
   cue: Cue?,
   played: Cue?,
   pose: Pose,
+  estimate: Estimate?,
   seconds: F64,
 }
 
@@ -57,6 +60,11 @@ pub fn paint(pen: Pen, scene: Scene) {
   attempts = scene.notebook.attempts
   for earlier in attempts[max(attempts.size - faded_trails, 0)..] {
     trail.draw_faded(pen, camera, earlier.flight)
+  }
+
+  if scene.estimate is some(expected) {
+    taken = scene.shown.map(shown => trail.label_place(pen, camera, shown.flight))
+    target.draw(pen, camera, expected, taken)
   }
 
   if scene.shown is some(shown) {

@@ -1,5 +1,6 @@
 import test_tabs { BrowserTab, css, open_tab, wait }
 import ../helpers { fly, is_painted, open_day, set_up }
+import ../rules/diary
 import ../rules/flight
 import ../rules/setup { Setup }
 import ../rules/weather { Day }
@@ -132,6 +133,7 @@ fn landed(choice: Setup, day: Day) -> Scene {
     cue: none,
     played: none,
     pose: Pose.waiting(choice),
+    estimate: none,
     seconds: 0.0,
   }
 }
@@ -191,4 +193,76 @@ test "the camera follows a flight until it lands, and then stays still for a loo
     == Camera(374, 368, :friday).following(pointed.pose.sample.body.position.x)
   expect Scene { ..after, played: :flying(flown.landing().ms) }.camera(374, 368)
     == after.camera(374, 368)
+}
+
+const estimate_blue = 0x1d6fb8
+const estimate_warning = 0xb84300
+
+// A ring has its color on both sides of the place, and not at it.
+fn has_ring(tab: BrowserTab, x: F64, color: Int) -> Bool {
+  (across, ground) = pixel(tab, x, 0)
+  [-13.0, 0.0, 13.0].map(it => is_painted(tab, ".field canvas", across + it, ground + 7.0, color))
+    == [true, false, true]
+}
+
+test "the estimate is a ring on the ground, in a warning's color if it's over the fence"
+    with test_tabs {
+  tab = open_tab("/")
+  tab.resize(1400, 800)
+  for (tilt, color) in [(-10, estimate_blue), (14, estimate_warning)] {
+    next = Setup { water: 800, strokes: 20, tilt, timer: 32 }
+    expected = estimate.for_next(Survey(:monday), next) else panic("Monday isn't complete")
+    expect not has_ring(tab, expected.x, color)
+    set_up(tab, 800, 20, tilt, 32)
+    wait(100ms)
+    expect has_ring(tab, expected.x, color)
+  }
+}
+
+test "the ring leaves a landing's marker and label in view, and goes for a flight or a finished day"
+    with test_tabs {
+  tab = open_tab("/")
+  fly(tab, 800, 20, 0, 32)
+  wait(100ms)
+  landings = diary.solution(:monday).map(it => flight.fly(it, :monday).landing().body.position.x)
+  expect has_mark(tab, landings[0], 0, 0x14663a, below: 11)
+  expect has_ring(tab, landings[0], estimate_blue)
+
+  // The ring's label waits until it's clear of the landing's. Each is 100 pixels wide or so.
+  notebook = Survey.after(:monday, diary.solution(:monday)[..1])
+  for (tilt, is_labeled) in [(-12, true), (-3, false)] {
+    set_up(tab, 800, 20, tilt, 32)
+    wait(100ms)
+    next = Setup { water: 800, strokes: 20, tilt, timer: 32 }
+    expected = estimate.for_next(notebook, next) else panic("Monday isn't complete")
+    expect has_mark(tab, expected.x, 0, 0xffffff, below: 32) == is_labeled
+  }
+
+  set_up(tab, 800, 20, 0, 32)
+  tab.click("Watch flight 1")
+  wait(100ms)
+  expect not has_ring(tab, landings[0], estimate_blue)
+  fly(tab, 600, 13, 0, 25)
+  wait(100ms)
+  expect tab.count(css(".estimate")) == 0 and not has_ring(tab, landings[1], estimate_blue)
+}
+
+test "an estimate that's out of the picture is pointed to from the edge, and the camera stays put"
+    with test_tabs {
+  width = each(320, 1280)
+  tab = open_tab("/")
+  tab.resize(width, 800)
+  box = tab.bounding_box(css(".field canvas"))
+  for (day, tilt) in [(Day.friday, 20), (Day.thursday, -20)] {
+    open_day(tab, day.label)
+    set_up(tab, 1100, 36, tilt, 40)
+    wait(100ms)
+    usual = Camera(box.width, box.height, day)
+    y = usual.ground_y + 7.0
+    expect [6.0, box.width - 6.0].map(x => is_painted(tab, ".field canvas", x, y, estimate_warning))
+      == [tilt < 0, tilt > 0]
+    for x in [-25.0, 25.0] {
+      expect tab.color_at(css(".field canvas"), usual.x(x), usual.ground_y + 40.0).b > 140
+    }
+  }
 }

@@ -87,11 +87,16 @@ pub fn Pen.text(self, words: Str, x: F64, y: F64, color: Str = ink, align: Align
 
 // Words on a rounded label, which is centered on the point unless that would cut it off.
 pub fn Pen.tag(self, words: Str, x: F64, y: F64, background: Str, color: Str = ink) {
-  @context.font = "600 12px ui-rounded, system-ui, sans-serif"
-  half = @context.measure_text(words).width / 2.0 + 8.0
-  middle = max(half + 6.0, min(x, @width - half - 6.0))
+  (middle, half) = @tag_place(words, x)
   @box(middle - half, y - 10.0, half * 2.0, 20, background, radius: 10)
   @text(words, middle, y + 0.5, color)
+}
+
+// Where the middle of that label goes, and half of its width.
+pub fn Pen.tag_place(self, words: Str, x: F64) -> (F64, F64) {
+  @context.font = "600 12px ui-rounded, system-ui, sans-serif"
+  half = @context.measure_text(words).width / 2.0 + 8.0
+  (max(half + 6.0, min(x, @width - half - 6.0)), half)
 }
 
 // Draws with the origin moved to a point, in larger units, and turned clockwise. A canvas's y

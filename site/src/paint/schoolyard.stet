@@ -20,7 +20,7 @@ pub fn draw(pen: Pen, camera: Camera, day: Day, seconds: F64) {
 
   pen.placed(-13, 0, () => draw_school(pen), scale: 0.9)
   if day == :wednesday { draw_mist(pen, camera.reach()) }
-  pen.placed(18, 0, () => draw_windsock(pen, wind, seconds))
+  pen.placed(18, 0, () => draw_windsock(pen, day.wind_at(0.0), seconds))
   draw_field(pen, camera.reach(), sky.colors(day).grass)
   draw_fence(pen)
 }

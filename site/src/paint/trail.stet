@@ -49,9 +49,17 @@ fn draw_reading(pen: Pen, x: F64, y: F64, age_ms: Int) {
 
 fn draw_landing(pen: Pen, camera: Camera, flown: Flight) {
   x = camera.x(flown.landing().body.position.x)
-  is_inside = survey.lands_inside(flown)
-  color = if is_inside { "#14663a" } else { "#c0281b" }
+  color = if survey.lands_inside(flown) { "#14663a" } else { "#c0281b" }
   y = camera.ground_y
   pen.shape([(x, y + 2.0), (x + 7.0, y + 16.0), (x - 7.0, y + 16.0)], color)
-  pen.tag(if is_inside { "Landed inside" } else { "Over the fence" }, x, y + 24.0, color, "#fff")
+  pen.tag(landing_words(flown), x, y + 24.0, color, "#fff")
+}
+
+fn landing_words(flown: Flight) -> Str {
+  if survey.lands_inside(flown) { "Landed inside" } else { "Over the fence" }
+}
+
+// The middle of the landing's label, and half of its width.
+pub fn label_place(pen: Pen, camera: Camera, flown: Flight) -> (F64, F64) {
+  pen.tag_place(landing_words(flown), camera.x(flown.landing().body.position.x))
 }
