@@ -11,6 +11,9 @@ import ./words
 // A parachute that opens on a faster climb than this, in meters a second, costs a lot of height.
 const fast_climb = 8.0
 
+// A landing that's more than this many meters from its estimate is worth a remark.
+const wide_miss = 5.0
+
 pub fn headline(attempt: Attempt) -> Text {
   flown = attempt.flight
   if not attempt.kept.is_empty() { return "Brought back {heights(attempt.kept)}" }
@@ -33,6 +36,11 @@ pub fn headline(attempt: Attempt) -> Text {
 pub fn remarks(flown: Flight, day: Day) -> List<Text> {
   all = [on_fence(flown), on_logger(flown), on_water(flown, day), on_climb(flown), on_valve(flown)]
   all.filter_map(remark => remark)
+}
+
+pub fn on_estimate(expected: F64, landed: F64) -> Text? {
+  if (landed - expected).abs() <= wide_miss { return none }
+  "It was expected to land {words.landing(expected)}, but some of the wind was a guess."
 }
 
 fn heights(readings: [Reading]) -> Text { words.heights(readings.map(it => it.height)) }

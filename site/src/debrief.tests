@@ -222,3 +222,11 @@ test "a rocket that's down just as its timer goes off logged nothing" {
   expect flight.fly(launch, :monday).landing().ms == 3000
   expect told(150, 19, -10, 30)[0] == "Down before the parachute opened"
 }
+
+test "an estimate is remarked on if it was out by more than 5 m, before rounding" {
+  expect [(7.5, 12.5), (7.5, 2.5), (2.25, -2.25)].all(it => on_estimate(it.0, it.1) is none)
+  for landed in [12.51, 2.49, -7.5] {
+    expect on_estimate(7.5, landed)
+      == "It was expected to land 8 m right, but some of the wind was a guess."
+  }
+}

@@ -1,5 +1,5 @@
 import test_tabs { css, open_tab, wait }
-import ../helpers { allowance, fly, notebook, set_up, stars }
+import ../helpers { allowance, estimated, fly, notebook, set_up, stars, winds_listed }
 
 with test_tabs
 
@@ -12,7 +12,18 @@ test "a whole week, from Monday's first launch to the last star" {
     expect tab.is_visible(stories.discovery(day))
   }
 
-  expect tab.is_visible("Friday took 75 strokes.")
+  expect tab.is_visible("Friday took 75 strokes.") and estimated(tab) == []
+  expect winds_listed(tab) == [
+    "Wind at the ground: 4.0 m/s to the right",
+    "Wind at 10 m: 5.4 m/s to the right",
+    "Wind at 20 m: 5.8 m/s to the right",
+    "Wind at 30 m: 5.6 m/s to the right",
+    "Wind at 40 m: 4.8 m/s to the right",
+    "Wind at 50 m: 3.0 m/s to the right",
+    "Wind at 60 m: 0.2 m/s to the right",
+    "Wind at 70 m: 3.0 m/s to the left",
+    "Wind at 80 m: 4.4 m/s to the left",
+  ]
   tab.reload()
   expect tab.is_visible("The week is done, with 15 of 15 stars.") and stars(tab) == [3, 3, 3, 3, 3]
 }

@@ -4,7 +4,8 @@ import icons { Icon }
 import extra/data_table
 import ../club
 import ../debrief
-import ../rules/survey { Attempt }
+import ../rules/estimate
+import ../rules/survey { Survey }
 import ../words
 
 data Row {
@@ -14,21 +15,24 @@ data Row {
   tilt: Int,
   timer: Int,
   peak: F64,
+  expected: F64,
   landing: F64,
   outcome: Text,
 }
 
 Row is fields.Fields
 
-fn Row.of_attempt(number: Int, attempt: Attempt) -> Row {
+fn Row.of_attempt(notebook: Survey, index: Int) -> Row {
+  attempt = notebook.attempts[index]
   flown = attempt.flight
   Row {
-    number,
+    number: index + 1,
     water: flown.setup.water,
     strokes: flown.setup.strokes,
     tilt: flown.setup.tilt,
     timer: flown.setup.timer_ms(),
     peak: flown.peak().height(),
+    expected: estimate.at_launch(notebook, index).x,
     landing: flown.landing().body.position.x,
     outcome: debrief.headline(attempt),
   }
@@ -42,6 +46,7 @@ fn Row.text(self, field: Str) -> Text {
     "tilt" => words.tilt(@tilt)
     "timer" => words.seconds(@timer)
     "peak" => words.meters(@peak)
+    "expected" => words.landing(@expected)
     "landing" => words.landing(@landing)
     else => @outcome
   }
@@ -55,12 +60,13 @@ pub view Logbook() {
     data_table.column("tilt", "Tilt", numeric: true),
     data_table.column("timer", "Timer", numeric: true),
     data_table.column("peak", "Peak", numeric: true),
+    data_table.column("expected", "Expected", numeric: true),
     data_table.column("landing", "Landed", numeric: true),
     data_table.column("outcome", "Result"),
     data_table.actions_column("Replay", width: 110),
   ]
   live attempts = club.notebook.attempts.size
-  live rows = List.filled_by(@attempts, i => Row.of_attempt(i + 1, club.notebook.attempts[i]))
+  live rows = List.filled_by(@attempts, i => Row.of_attempt(club.notebook.value, i))
   live table = data_table.table(@rows, row => "{row.number}", @columns)
 
   <section class="logbook panel">

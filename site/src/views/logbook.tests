@@ -1,5 +1,5 @@
 import test_tabs { BrowserTab, css, open_tab, wait }
-import ../helpers { allowance, fly, notebook, open_day }
+import ../helpers { allowance, estimated, fly, notebook, open_day, set_up, winds_listed }
 
 with test_tabs
 
@@ -20,6 +20,7 @@ test "a flight is written down when it lands, and the flights can be sorted" {
     "20° right",
     "3.2 s",
     "37.7 m",
+    "43 m right",
     "49 m right",
     "Lost 20 and 30 m over the fence",
     "Watch",
@@ -54,4 +55,51 @@ test "a flight that was picked on one day isn't looked for on another" {
   tab.click("Watch flight 2")
   open_day(tab, "Tuesday")
   expect tab.texts(css(".report h2")) == ["No lift-off"] and notebook(tab) == "No readings yet"
+}
+
+test "what was expected outlasts later flights and a reload, and goes with a fresh start" {
+  tab = open_tab("/")
+  if each(true, false) {
+    open_day(tab, "Tuesday")
+    fly(tab, 600, 13, 0, 25)
+    expect column(tab, 7) == ["12 m right"] and column(tab, 8) == ["16 m right"]
+    expect tab.texts(css(".report li")) == ["The logger ran between 22.5 m and 5.2 m."]
+    fly(tab, 800, 20, -17, 32)
+  } else {
+    // This is how those launches were saved before there were estimates.
+    launches = `{"water":600,"strokes":13,"tilt":0,"timer":25},{"water":800,"strokes":20,"tilt":-17,"timer":32}`
+    tab.store(
+      :local,
+      "diary",
+      `{"entries":{"tuesday":{"launches":[` + launches + `]}},"latest_day":"tuesday"}`,
+    )
+  }
+
+  tab.reload()
+  expect tab.texts(css(".logbook th"))[6..8] == ["Expected", "Landed"]
+  expect column(tab, 7) == ["12 m right", "at the stand"]
+  expect column(tab, 8) == ["16 m right", "2 m right"]
+  expect winds_listed(tab) == [
+    "Wind at the ground: 2.4 m/s to the right",
+    "Wind at 10 m: 3.4 m/s to the right",
+    "Wind at 20 m: 3.9 m/s to the right",
+    "Wind at 30 m: 4.2 m/s to the right",
+  ]
+
+  tab.click("Start over")
+  tab.click(css("dialog .danger"))
+  set_up(tab, 400, 12, 0, 20)
+  expect winds_listed(tab) == ["Wind at the ground: 2.4 m/s to the right"]
+  expect estimated(tab) == ["Should land 8 m right", "The wind at 10 m hasn't been read."]
+  expect allowance(tab) == "130 of 130 strokes left"
+}
+
+test "an estimate that bridged unread heights is written down as it was given" {
+  tab = open_tab("/")
+  open_day(tab, "Wednesday")
+  fly(tab, 800, 20, 0, 32)
+  set_up(tab, 600, 13, 0, 25)
+  expect estimated(tab) == ["Should land 5 m left", "The wind at 10 m hasn't been read."]
+  fly(tab, 600, 13, 0, 25)
+  expect column(tab, 7) == ["at the stand", "5 m left"] and column(tab, 8)[1] == "2 m left"
 }

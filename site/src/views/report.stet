@@ -3,6 +3,7 @@ import ../club
 import ../debrief
 import ../paint/pose { Pose }
 import ../rules/coach
+import ../rules/estimate
 import ../rules/flight { Flight }
 import ../rules/logger
 import ../rules/playback
@@ -43,6 +44,8 @@ view Briefing() {
 view Debrief(attempt: Frozen<Attempt>) {
   live remarks = debrief.remarks(attempt.flight, club.day)
   live too_high = coach.out_of_reach(club.survey.value)
+  live expected = estimate.at_launch(club.survey.value, club.shown_index)
+  live miss = debrief.on_estimate(@expected.x, attempt.flight.landing().body.position.x)
 
   <small class="muted">"Flight {club.shown_index + 1}"</small>
   <h2 class.success={not attempt.kept.is_empty()}>{debrief.headline(attempt.value)}</h2>
@@ -53,6 +56,7 @@ view Debrief(attempt: Frozen<Attempt>) {
       </li>
     }
     for remark in @remarks[..min(@remarks.size, most_remarks)] { <li>{remark}</li> }
+    if @miss is some(remark) { <li>{remark}</li> }
   </ul>
 }
 

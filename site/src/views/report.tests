@@ -79,5 +79,27 @@ test "a rocket whose path meets the ground 4 cm past the fence loses its reading
 
   fly(tab, 150, 23, 27, 11)
   expect heading(tab) == "Brought back 10 m" and notebook(tab) == "13.0 °C at 10 m"
-  expect tab.texts(css(".logbook tbody td:nth-child(7)")) == ["26 m right", "25 m right"]
+  expect tab.texts(css(".logbook tbody td:nth-child(8)")) == ["26 m right", "25 m right"]
+}
+
+test "a landing far from its estimate is remarked on, whenever that flight is on show" {
+  tab = open_tab("/")
+  open_day(tab, "Wednesday")
+  guess = "It was expected to land at the stand, but some of the wind was a guess."
+  fly(tab, 1000, 27, 0, 40)
+  first = tab.texts(css(".report li"))
+  fly(tab, 1000, 27, 0, 40)
+  expect first == tab.texts(css(".report li")) + [guess]
+  tab.click("Watch flight 1")
+  tab.click("Skip to the landing")
+  expect tab.texts(css(".report li")) == first
+}
+
+test "that remark takes the place of none of the other three" {
+  tab = open_tab("/")
+  open_day(tab, "Wednesday")
+  fly(tab, 1300, 40, 0, 40)
+  said = tab.texts(css(".report li"))
+  expect said.size == 4 and said[2] == "With less water, the same strokes would fly higher."
+  expect said[3].starts_with("It was expected to land at the stand")
 }
