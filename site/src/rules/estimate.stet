@@ -13,7 +13,43 @@ pub fn Estimate.is_over_fence(self) -> Bool { @x.abs() > survey.fence }
 
 // A day that's complete has no next launch.
 pub fn for_next(notebook: Survey, setup: Setup) -> Estimate? {
+  spec is_repeat = any attempt in notebook.attempts { attempt.flight.setup == setup }
+  claim (result is none) == notebook.is_complete()
+
+  // "Will land" is exactly where that launch lands.
+  claim if result is some(it) and it.unread is none {
+    identical(it.x, flight.fly(setup, notebook.day).landing().body.position.x)
+  }
+
+  // It repeats a landing that's in the logbook, or else comes from the known winds alone.
+  claim if result is some(it) {
+    if is_repeat {
+      it.unread is none
+    } else {
+      identical(it, from_winds(winds.known(notebook), setup))
+    }
+  }
+
+  // A height that it names is the lowest wanted one that's unread.
+  claim if result is some(it) and it.unread is some(named) { is_lowest_missing(notebook, named) }
+
   if notebook.is_complete() { return none }
+
+  prove if winds.known(notebook) returns known and winds.lowest_unread(known) returns unread {
+    is_lowest_missing(notebook, unread)
+  } by {
+    finds_lowest_missing(notebook, winds.known(notebook))
+  }
+
+  prove if flight.fly(setup, notebook.day) returns real
+      and winds.known(notebook) returns known
+      and from_winds(known, setup) returns it
+      and it.unread is none {
+    identical(flight.fly_in(setup, winds.idea(known)), real)
+  } by {
+    certain_is_exact(winds.known(notebook), setup, notebook.day)
+  }
+
   after(notebook.day, notebook.attempts, setup)
 }
 
@@ -23,6 +59,23 @@ pub fn at_launch(notebook: Survey, index: Int) -> Estimate {
   require 0 <= index < notebook.attempts.size
 
   after(notebook.day, notebook.attempts[..index], notebook.attempts[index].flight.setup)
+}
+
+// A launch is written down with the estimate that was on show, and changes no earlier flight's.
+pub proof fn stays_as_it_stood(notebook: Survey, setup: Setup, index: Int) {
+  require survey.launched(notebook, setup) returns _
+
+  spec later = survey.launched(notebook, setup)
+
+  require 0 <= index < later.attempts.size
+
+  claim if index < notebook.attempts.size {
+    identical(at_launch(later, index), at_launch(notebook, index))
+  } else {
+    identical(some(at_launch(later, index)), for_next(notebook, setup))
+  }
+
+  prove identical(later.attempts[..index], notebook.attempts[..index])
 }
 
 fn after(day: Day, attempts: [Attempt], setup: Setup) -> Estimate {
@@ -35,8 +88,60 @@ fn after(day: Day, attempts: [Attempt], setup: Setup) -> Estimate {
 
 // This isn't told the day, so it has no other wind to give away.
 pub fn from_winds(known: [KnownWind], setup: Setup) -> Estimate {
+  claim weather.Day.wind never called
+
   imagined = flight.fly_in(setup, winds.idea(known))
   unread = winds.lowest_unread(known)
   is_certain = imagined.samples.all(sample => sample.height() <= F64(unread - spacing))
   Estimate { x: imagined.landing().body.position.x, unread: if is_certain { none } else { unread } }
+}
+
+// Under the lowest unread height's line, the club's idea of the wind is the day's own.
+proof fn certain_is_exact(known: [KnownWind], setup: Setup, day: Day) {
+  require from_winds(known, setup) returns _
+  require flight.fly(setup, day) returns _
+  require 10 <= winds.lowest_unread(known) <= 80
+  require every wind in known { identical(wind.speed, day.wind_at(F64(wind.height))) }
+  claim if from_winds(known, setup).unread is none {
+    identical(flight.fly_in(setup, winds.idea(known)), flight.fly(setup, day))
+  }
+
+  spec idea = winds.idea(known)
+  spec line = winds.lowest_unread(known) - spacing
+  if from_winds(known, setup).unread is none {
+    prove every sample in flight.fly_in(setup, idea).samples {
+      identical(idea.at(sample.height()), day.wind().at(sample.height()))
+    } by {
+      weather.agrees_up_to(idea, day, line, sample.height())
+    }
+
+    flight.only_feels_its_own_heights(setup, idea, day.wind())
+  }
+}
+
+spec fn is_lowest_missing(notebook: Survey, named: Int) -> Bool {
+  notebook.day.wants(named) and not notebook.has_earned(named) and every height in 0..named {
+    if notebook.day.wants(height) { notebook.has_earned(height) }
+  }
+}
+
+proof fn finds_lowest_missing(notebook: Survey, known: [KnownWind]) {
+  require any height: Int {
+    notebook.day.wants(height) and not notebook.has_earned(height)
+  }
+
+  require every height: Int {
+    (height == 0 or notebook.has_earned(height)) == any wind in known { wind.height == height }
+  }
+
+  require winds.lowest_unread(known) returns _
+
+  spec unread = winds.lowest_unread(known)
+  claim is_lowest_missing(notebook, unread)
+
+  prove any wind in known { wind.height == 0 }
+  prove unread >= 10 and not notebook.has_earned(unread)
+  prove every height in 0..unread {
+    if notebook.day.wants(height) { notebook.has_earned(height) }
+  }
 }

@@ -87,7 +87,7 @@ pub fn fly_in(setup: Setup, wind: Wind) -> Flight {
     // Once the rocket has fallen, the steps only drain its bottle.
     invariant has_fallen == any at in 0..samples.size { touches_down(samples, at) }
 
-    var next = step(now, setup, wind)
+    var next = step(now, setup, wind.at(now.height()))
     if has_fallen { next.body = now.body }
     if next.body.is_on_ground() and not now.body.is_on_ground() { has_fallen = true }
     now = next
@@ -97,12 +97,50 @@ pub fn fly_in(setup: Setup, wind: Wind) -> Flight {
   Flight { setup, samples }
 }
 
+// A flight is the same in any wind that's the same at the heights that it goes through.
+pub proof fn only_feels_its_own_heights(setup: Setup, wind: Wind, other: Wind) {
+  require fly_in(setup, wind) returns _
+  require fly_in(setup, other) returns _
+  require every sample in fly_in(setup, wind).samples {
+    identical(wind.at(sample.height()), other.at(sample.height()))
+  }
+
+  claim identical(fly_in(setup, wind), fly_in(setup, other))
+
+  spec passes = fly_in.given(setup, wind).passes()
+  prove every n in 0..=passes {
+    fly_in.given(setup, wind).after(n).samples.size == n + 1 and every i in 0..=n {
+      identical(
+        fly_in.given(setup, wind).after(n).samples[i],
+        fly_in.given(setup, wind).after(i).now,
+      )
+    }
+  }
+
+  prove every n in 0..=passes {
+    identical(fly_in(setup, wind).samples[n], fly_in.given(setup, wind).after(n).now)
+  }
+
+  prove every n in 0..=passes {
+    fly_in.given(setup, other).reaches(n)
+      and identical(fly_in.given(setup, wind).after(n).now, fly_in.given(setup, other).after(n).now)
+      and identical(
+        fly_in.given(setup, wind).after(n).samples,
+        fly_in.given(setup, other).after(n).samples,
+      )
+      and fly_in.given(setup, wind).after(n).has_fallen
+        == fly_in.given(setup, other).after(n).has_fallen
+  }
+
+  prove fly_in.given(setup, other).passes() == passes
+}
+
 pub fn on_stand(setup: Setup) -> Sample {
   body = Body { lean: F64(setup.tilt).to_radians() }
   Sample { ms: 0, body, bottle: Bottle.pumped(setup.water, setup.strokes) }
 }
 
-fn step(now: Sample, setup: Setup, wind: Wind) -> Sample {
+fn step(now: Sample, setup: Setup, wind: F64) -> Sample {
   // The rocket is pushed exactly while the bottle has both water and pressure.
   claim before motion.moved(_, push, _, _) {
     (push != 0) == (now.bottle.water > 0 and now.bottle.pressure > 0)
@@ -118,11 +156,7 @@ fn step(now: Sample, setup: Setup, wind: Wind) -> Sample {
 
   // Coasting steps end on round times, so that one of them falls exactly on the timer.
   ms = if now.bottle.is_spent() { coast_step_ms - now.ms % coast_step_ms } else { thrust_step_ms }
-  around = Surroundings {
-    kilograms: now.bottle.kilograms(),
-    wind: wind.at(now.height()),
-    canopy: canopy(setup, now.ms),
-  }
+  around = Surroundings { kilograms: now.bottle.kilograms(), wind, canopy: canopy(setup, now.ms) }
 
   body = motion.moved(now.body, now.bottle.mean_thrust(u8(ms)), around, F64(ms) / 1000.0)
   Sample { ms: now.ms + ms, body, bottle: now.bottle.drained(u8(ms)) }

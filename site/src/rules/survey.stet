@@ -31,6 +31,10 @@ pub type Survey {
   // The allowance never goes negative, and every stroke is either left or was spent on a flight.
   claim @strokes_left >= 0
   claim @strokes_left + @attempts.sum(attempt => attempt.flight.setup.strokes) == @day.allowance
+  // Each flight is the one that its settings always make on this day.
+  claim every attempt in @attempts {
+    identical(attempt.flight, flight.fly(attempt.flight.setup, @day))
+  }
   // A reading is kept only for a height that was reached, on a flight that landed inside the fence.
   claim every attempt in @attempts {
     every reading in attempt.kept {
@@ -52,7 +56,7 @@ pub type Survey {
     }
   }
 
-pub spec fn has_kept(attempts: [Attempt], height: Int) -> Bool {
+spec fn has_kept(attempts: [Attempt], height: Int) -> Bool {
   any attempt in attempts {
     any reading in attempt.kept { reading.height == height }
   }

@@ -57,5 +57,42 @@ pub fn Day.wind_at(self, height: F64) -> F64 { @wind().at(height) }
 fn value_at(levels: [F64; 9], height: F64) -> F64 {
   position = (height / F64(spacing)).clamp(0.0, 8.0)
   below = position.to_int_clamped(0, 7)
+
+  // Right on a level, the next one up plays no part.
+  if position == F64(below) { return levels[below] }
   levels[below] + (levels[below + 1] - levels[below]) * (position - F64(below))
+}
+
+// A wind that's the day's at each level up to a line is the day's at every height up to there.
+pub proof fn agrees_up_to(wind: Wind, day: Day, line: Int, height: F64) {
+  require 0 <= line < 80 and line % 10 == 0 and height <= F64(line)
+  require every level in 0..=line / 10 {
+    identical(wind.levels[level], day.wind_at(F64(level * 10)))
+  }
+
+  claim identical(wind.at(height), day.wind_at(height))
+
+  stays_under(height, line / 10)
+  prove every level in 0..=line / 10 { identical(wind.levels[level], winds(day)[level]) } by {
+    is_exact_on_level(winds(day), level)
+  }
+}
+
+proof fn is_exact_on_level(levels: [F64; 9], level: Int) {
+  require 0 <= level < 8
+  claim identical(value_at(levels, F64(level * 10)), levels[level])
+}
+
+// Rounding never brings in a level above the line.
+proof fn stays_under(height: F64, level: Int) {
+  require 0 <= level < 8 and height <= F64(level * 10)
+
+  spec position = (height / F64(spacing)).clamp(0.0, 8.0)
+  spec below = position.to_int_clamped(0, 7)
+  claim below < level or below == level and position == F64(below)
+
+  cases level
+  cases height == F64(level * 10)
+  prove height / 10.0 <= F64(level)
+  prove position <= F64(level)
 }

@@ -19,6 +19,21 @@ pub fn known(notebook: Survey) -> List<KnownWind> {
 }
 
 pub fn known_after(day: Day, attempts: [Attempt]) -> List<KnownWind> {
+  claim result.size > 0 and result[0].height == 0
+  claim every attempt in attempts {
+    every reading in attempt.kept {
+      any wind in result { wind.height == reading.height }
+    }
+  }
+
+  claim every wind in result {
+    wind.height == 0 and identical(wind.speed, day.wind_at(0.0)) or any attempt in attempts {
+      any reading in attempt.kept {
+        wind.height == reading.height and identical(wind.speed, reading.wind)
+      }
+    }
+  }
+
   kept = attempts.flat_map(attempt => attempt.kept).sorted_by(reading => reading.height)
   var winds: List<KnownWind> = [KnownWind { height: 0, speed: day.wind_at(0.0) }]
   winds.append(kept.map(reading => KnownWind { height: reading.height, speed: reading.wind }))
@@ -27,6 +42,8 @@ pub fn known_after(day: Day, attempts: [Attempt]) -> List<KnownWind> {
 
 // The club's idea of the wind. Every known height is a level, so the levels lose nothing of it.
 pub fn idea(winds: [KnownWind]) -> Wind {
+  claim every level in 0..9 { identical(result.levels[level], speed_at(winds, level * 10)) }
+
   var levels = [0.0; 9]
   for level in 0..levels.size { levels[level] = speed_at(winds, level * spacing) }
   Wind { levels }
@@ -43,6 +60,11 @@ fn speed_at(winds: [KnownWind], height: Int) -> F64 {
 
 // Until the day is complete, this is one of its wanted heights.
 pub fn lowest_unread(winds: [KnownWind]) -> Int {
+  claim result >= 0 and result % 10 == 0 and every wind in winds { wind.height != result }
+  claim every lower in 0..result {
+    lower % 10 != 0 or any wind in winds { wind.height == lower }
+  }
+
   var height = 0
   while winds.any(wind => wind.height == height) { height += spacing }
   height
