@@ -37,8 +37,6 @@ pub fn for_next(notebook: Survey, setup: Setup) -> Estimate? {
 
   prove if winds.known(notebook) returns known and winds.lowest_unread(known) returns unread {
     is_lowest_missing(notebook, unread)
-  } by {
-    finds_lowest_missing(notebook, winds.known(notebook))
   }
 
   prove if flight.fly(setup, notebook.day) returns real
@@ -74,8 +72,6 @@ pub proof fn stays_as_it_stood(notebook: Survey, setup: Setup, index: Int) {
   } else {
     identical(some(at_launch(later, index)), for_next(notebook, setup))
   }
-
-  prove identical(later.attempts[..index], notebook.attempts[..index])
 }
 
 fn after(day: Day, attempts: [Attempt], setup: Setup) -> Estimate {
@@ -121,27 +117,6 @@ proof fn certain_is_exact(known: [KnownWind], setup: Setup, day: Day) {
 
 spec fn is_lowest_missing(notebook: Survey, named: Int) -> Bool {
   notebook.day.wants(named) and not notebook.has_earned(named) and every height in 0..named {
-    if notebook.day.wants(height) { notebook.has_earned(height) }
-  }
-}
-
-proof fn finds_lowest_missing(notebook: Survey, known: [KnownWind]) {
-  require any height: Int {
-    notebook.day.wants(height) and not notebook.has_earned(height)
-  }
-
-  require every height: Int {
-    (height == 0 or notebook.has_earned(height)) == any wind in known { wind.height == height }
-  }
-
-  require winds.lowest_unread(known) returns _
-
-  spec unread = winds.lowest_unread(known)
-  claim is_lowest_missing(notebook, unread)
-
-  prove any wind in known { wind.height == 0 }
-  prove unread >= 10 and not notebook.has_earned(unread)
-  prove every height in 0..unread {
     if notebook.day.wants(height) { notebook.has_earned(height) }
   }
 }
