@@ -1,5 +1,7 @@
+import json
 import test_tabs { BrowserTab, css, open_tab, wait }
 import ../helpers { allowance, estimated, fly, notebook, open_day, set_up, winds_listed }
+import ../rules/setup { Setup }
 
 with test_tabs
 
@@ -102,4 +104,16 @@ test "an estimate that bridged unread heights is written down as it was given" {
   expect estimated(tab) == ["Should land 5 m left", "The wind at 10 m hasn't been read."]
   fly(tab, 600, 13, 0, 25)
   expect column(tab, 7) == ["at the stand", "5 m left"] and column(tab, 8)[1] == "2 m left"
+}
+
+test "the longest logbook there can be opens, and takes its last launch" {
+  set_time_limit(2m)
+  launches =
+    List.filled_by(229, i => Setup { water: 50 + i % 32 * 50, strokes: 1, tilt: i / 32, timer: 20 })
+  tab = open_tab("/")
+  tab.store(:local, "diary", `{"entries":{"friday":{"launches":` + json.encode(launches) + "}}}")
+  open_day(tab, "Friday")
+  fly(tab, 0, 1, 0, 20)
+  expect allowance(tab) == "0 of 230 strokes left" and estimated(tab) == ["Will land at the stand"]
+  expect column(tab, 7)[0] == "at the stand"
 }
