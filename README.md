@@ -29,8 +29,12 @@ These hold for every input, by `stet prove`. They take for granted that a flight
 - **No water that isn't there gives any push, however much was poured.** Each step's push is in proportion to the water that leaves in that step, rounded up to a micronewton. How fast the water leaves is only tested.
 - **A rocket stays where it first comes down,** even if it's still thrusting. That moment is its landing, and that's the place that has to be inside the fence, which is 25 m from the stand on each side. Exactly 25 m is inside.
 - **The landing place of a step is where its straight line meets the ground,** to within rounding, for a step within 1 km of the stand that starts at least a nanometer up. That a flight takes its landing from its own last step is only tested.
-- **The logger reads each wanted height that the rocket passes in the 4 seconds after its timer goes off, and no other.** Each reading has that day's temperature for its height. Looking that up in the weather's table is only tested, at every wanted height, and so is that the parachute opens on the timer.
+- **The logger reads each wanted height that the rocket passes in the 4 seconds after its timer goes off, and no other.** Each reading has that day's temperature and wind for its height. Looking those up in the weather's table is only tested, at every wanted height, and so is that the parachute opens on the timer.
 - **A reading is kept only for a height that was reached, on a flight that landed inside the fence.** The notebook has exactly the heights that such flights logged, and a later launch never removes one. A day is complete exactly when all of its wanted heights are there. That none is listed twice is only tested.
+- **The club knows the wind at the ground and at each height whose reading was kept, and nowhere else.** Each is the day's true wind there. That the picture of the air shows just those is only tested.
+- **The estimate gives nothing away.** It repeats a landing that's in the logbook, or else is worked out from the known winds and the sliders alone, by code that never looks up a day's wind. There's one exactly while the day is incomplete, and a height that it names is the lowest unread one. The straight lines between known winds, and where "Should land" comes out, are only tested.
+- **A launch that "Will land" somewhere lands exactly there.** One that's in the logbook always gets that certainty. That one which stays low enough gets it too is only tested, and so are the words and the mark.
+- **A flight's Expected place is the estimate from just before its launch, and no later launch changes it.** That the logbook and the report show it is only tested.
 - **The allowance is a whole number that never goes negative.** The strokes left and the strokes spent always add up to the day's allowance. A launch is refused exactly when it needs more than is left or the day is complete.
 - **The diary, which is what's saved, records each accepted launch and no refused one.** A refused launch changes nothing in it. Flying a day's recorded launches again gives the same flights, readings and strokes left. Launching or starting over leaves the other days alone.
 - **No launch or fresh start lowers a day's best stars, and a day that's complete has its stars.** A launch changes the best score only by completing the day for the first time or in fewer strokes, and three stars are for the par or less. Where two stars end is only tested.
@@ -40,10 +44,11 @@ These hold for every input, by `stet prove`. They take for granted that a flight
 ## What's only tested
 
 - The physics. The air is compared with the adiabatic law. Every upright launch that the sliders allow, with the timer at 7.0 s, peaks within 3% of a separate, finer model on every day, or within 5 mm if it barely leaves the stand. Each step in the air is checked against Newton's law, with the thrust taken from the water that left: for an upright launch of every fill, and off the rail for generated flights, tilted or not. Landings are compared with where the path meets the ground, for generated flights and on both sides of the fence. Generated flights all land within 40 seconds. It's a toy: the weather is made up, and the air that's left after the water gives no push.
+- The estimate is compared with a plain model that flies straight from the notebook's winds, for generated days and for flights on both sides of each line.
 - That each day can be finished with three stars.
 - The advice. Tests follow every piece that's given on 3,240 launches across the week, and on generated ones, and check that it does what it says, and that what the report says of the lift-off, the parachute and the fence is true. Advice to tilt, or to pump a dud, may take several notches. The warning that a height is out of reach is compared with the best launches for each number of strokes.
 - Saving, reloading, two tabs, and interrupting a flight. A finished week, as the first version saved it, is opened and still has its stars, and the readings that its launches earn today. A saved day that now lacks a height is flown on. Recorded results for other launches notice a change to the physics or the weather.
-- What the page shows. Tests read back its figures, and sample pixels of the field, the close-up, the graphs and the picture of the air. They also check that the keyboard reaches the moments that pointing at a graph shows. Generated flights, and the highest and farthest, are checked to be all in the field's picture once they've landed, at sizes from a phone's to a large screen's. The close-up is checked to be clear of the field at nine widths. The scenery was only looked at.
+- What the page shows. Tests read back its figures, and sample pixels of the field, the close-up, the graphs and the picture of the air. They also check that the keyboard reaches the moments that pointing at a graph shows. Generated flights, and the highest and farthest, are checked to be all in the field's picture once they've landed, at sizes from a phone's to a large screen's. The close-up is checked to be clear of the field at nine widths, and each day's temperatures to be clear of its winds at four. The wind's arrows are measured, and the estimate's mark is looked for in the picture and at both edges. The scenery was only looked at.
 - Which noises a flight makes, and when. Nobody has listened to them.
 
 The sliders' limits are checked at run time, as saved text is read.
@@ -57,6 +62,10 @@ The sliders' limits are checked at run time, as saved text is read.
 - A safety valve holds the pressure at 8 bar, and strokes beyond that are still spent.
 - A launch is paid for and saved at once, and its readings show when it lands. Leaving in mid-air skips to the landing.
 - The field's camera follows a rocket in the air. Once it lands, the picture takes in the whole path, the landing place and both fences, and stays that way while a graph is looked into. A flight that fits keeps the usual scale. Otherwise the camera slides sideways and pulls back as far as it has to, and then the field's heights may not line up with the picture of the air. Where pulling back would crowd the heights' labels, as for the longest flights on a phone, the picture is narrowed instead, so the path looks steeper than it was.
+- The estimate's mark is a hollow ring, or an arrow at the edge, labeled "Next launch". The label is left out where it would run into a real landing's. Watching a flight again hides the estimate, and looking into a graph doesn't. It's given even for a launch that needs more strokes than are left.
+- The Expected column and the report give just the place, without "over the fence", as Landed does. Estimates aren't saved, but are worked out again from the flights before each one.
+- The sky's streaks, the clouds and the trees move with the true wind. They give no figure.
+- "On to…" and "The week is done" go by the best scores, even if a saved day now lacks a height.
 - The close-up never covers the field. On a phone it's beside Launch.
 - Sliders that were moved but not launched aren't remembered. Coming back to a day puts them at its latest launch.
 - Starting a day over gives back its allowance and clears its readings. Its best stars stay, and starting over in mid-air keeps the stars that the flight would have earned.
