@@ -21,6 +21,14 @@ There are five days, each with its own wind and something different to find out.
 - The logbook's Expected column has each flight's estimate as it stood at the launch. The report remarks on a landing that was more than 5 m from it.
 - The strokes that three stars take are shown beside the allowance.
 
+## Fetching a stray rocket
+
+- A flight that lands over the fence costs 10 strokes for the fetching, on top of its pumping, whether or not it logged anything. They count toward the day's strokes, its stars and its best score, and starting over gives them back. Each day's briefing says so.
+- **If fewer than 10 are left after the pumping, the fetching takes just those.** The ticket asks for 10, but the allowance never goes negative, and refusing the launch would give away where it lands. The day then can't be finished without starting over, so no score gains by it.
+- The fetching shows when the rocket lands, and leaving in mid-air doesn't avoid it. Until then, the strokes on show have lost only the pumping.
+- The report and the logbook give what the fetching really took, as in "27 + 10" or "27 + 3", and the logbook sorts by the total. If it took nothing, they don't mention it.
+- Flights that were saved before fetching had a cost are never charged. Flights that are added to such a day are.
+
 ## The rules, and what's proved
 
 These hold for every input, by `stet prove`. They take for granted that a flight comes to an end, which is only tested.
