@@ -78,9 +78,14 @@ test "two tabs draw on one allowance, even while both have a rocket in the air" 
   set_up(second, 800, 35, 30, 30)
   first.click("Launch")
   second.click("Launch")
-  expect allowance(first) == "25 of 100 strokes left"
-  expect allowance(second) == "25 of 100 strokes left"
-  expect first.is_disabled("Only 25 strokes left")
+
+  // Both go over the fence. A tab shows the other's flight as landed, so only one fetching is to
+  // come.
+  expect allowance(first) == "5 of 100 strokes left"
+  expect allowance(second) == "15 of 100 strokes left"
+  expect first.is_disabled("Only 5 strokes left")
+  second.click("Skip to the landing")
+  expect allowance(second) == "5 of 100 strokes left"
 }
 
 test "the close-up shows the water that's poured, and the pressure rising as it's pumped" {

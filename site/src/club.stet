@@ -45,6 +45,13 @@ pub live revealed = @before_launch else @saved.value
 pub live survey = Frozen.of(@saved.value.survey(@day))
 pub live notebook = if @is_in_air { Frozen.of(@revealed.survey(@day)) } else { @survey }
 
+// The cost of fetching would give away where a flight is going to land, so it waits until then.
+pub live strokes_left = if @is_in_air {
+  @survey.strokes_left_in_air()
+} else {
+  @survey.strokes_left
+}
+
 // Where the next launch is expected to land, or none while that's hidden.
 pub live next_estimate: Estimate? = if @played is none {
   estimate.for_next(@notebook.value, @next)

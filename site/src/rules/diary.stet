@@ -5,9 +5,14 @@ import ./setup { Setup }
 import ./survey { Survey }
 import ./weather { Day }
 
-// The best is the fewest strokes that have ever completed the day.
-pub data Entry { launches: List<Setup> = [], best: Int? = none }
+// The best is the fewest strokes that have ever completed the day. Only the last `liable` launches
+// can be charged for fetching, so text that was saved before that had a cost has none that can.
+pub data Entry { launches: List<Setup> = [], best: Int? = none, liable: Int = 0 }
+  where 0 <= liable <= launches.size
+
 pub Entry is Json
+
+fn Entry.exempt(self) -> Int { @launches.size - @liable }
 
 // Each entry is under its day's name. The next visit opens on the day of the latest launch.
 pub type Diary { entries: Map<Text, Entry> = Map(), pub readonly latest_day: Day = :monday }
@@ -25,7 +30,8 @@ pub fn Diary.entry(self, day: Day) -> Entry { @entries.get(day.name) else Entry 
 pub fn Diary.survey(self, day: Day) -> Survey {
   claim result.day == day
 
-  Survey.after(day, @entry(day).launches)
+  entry = @entry(day)
+  Survey.after(day, entry.launches, entry.exempt())
 }
 
 spec fn agree_except_on(day: Day, a: Diary, b: Diary) -> Bool {
@@ -63,12 +69,13 @@ pub fn Diary.launch(edit self, day: Day, setup: Setup) -> Bool {
   @latest_day = day
   edit entry = @entries.get_or_insert(day.name, Entry {})
   entry.launches.push(setup)
+  entry.liable += 1
   if after.is_complete() {
     used = after.strokes_used()
     entry.best = min(used, entry.best else used)
   }
 
-  proof survey.replays_in_order(day, was.launches, @entry(day).launches, setup)
+  proof survey.replays_in_order(day, was.launches, @entry(day).launches, setup, was.exempt())
   true
 }
 

@@ -1,3 +1,5 @@
+import ./flight
+
 // Launches that complete each day, as water, strokes, tilt and timer.
 pub fn solution(day: Day) -> List<Setup> {
   match day {
@@ -65,6 +67,52 @@ test "whatever has been played reads back from its saved text" (steps: Steps) {
 
     expect json.decode<Diary>(json.encode(diary)) == diary
   }
+}
+
+// A diary as it was saved before fetching had a cost.
+pub fn old_text(day: Day, launches: List<Setup>, best: Int? = none) -> Text {
+  entry = "\{\"launches\":{json.encode(launches)},\"best\":{json.encode(best)}}"
+  "\{\"entries\":\{\"{day.name}\":{entry}},\"latest_day\":\"{day.name}\"}"
+}
+
+type Launches = List<Setup> where it.size <= 5
+
+test "the strokes left match a plain count, in which only new flights are fetched" (
+  day: Day,
+  earlier: Launches,
+  later: Launches,
+) {
+  var diary = json.decode<Diary>(old_text(day, earlier))
+  var left = day.allowance
+  for choice in earlier {
+    if choice.strokes <= left { left -= choice.strokes }
+  }
+
+  // Launches after the one that completes a day aren't flown, and the count doesn't know of that.
+  if diary.survey(day).is_complete() { return }
+  expect diary.survey(day).strokes_left == left
+  for choice in later {
+    if not diary.launch(day, choice) { continue }
+    diary = json.decode<Diary>(json.encode(diary))
+    left -= choice.strokes
+    expect diary.survey(day).strokes_left_in_air() == left
+    if flight.fly(choice, day).end().body.position.x.abs() > 25.0 { left = max(left - 10, 0) }
+    expect diary.survey(day).strokes_left == left
+  }
+}
+
+test "old flights that fetching would have left no strokes for are all still flown" {
+  stray = choose(800, 20, 20, 32)
+  launches = List.filled(3, stray) + solution(:monday)
+  diary = json.decode<Diary>(old_text(:monday, launches))
+  expect diary.survey(:monday).attempts.size == 5 and diary.best(:monday) == 93
+}
+
+test "an old launch that's left out doesn't get a new one off its fetching" {
+  dud = choose(0, 35, 0, 30)
+  var diary = json.decode<Diary>(old_text(:monday, [dud, dud, dud]))
+  play(edit diary, :monday, [choose(500, 12, 30, 30)])
+  expect diary.survey(:monday).strokes_left == 8
 }
 
 test "the next day skips those that are done, and goes round the week" {

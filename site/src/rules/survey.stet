@@ -7,6 +7,9 @@ import ./weather { Day }
 // The fence is this many meters from the stand, on each side.
 pub const fence = 25.0
 
+// Going round by the gate for a rocket takes this many strokes' worth of time from the pump.
+pub const fetching_cost = 10
+
 pub fn lands_inside(flown: Flight) -> Bool {
   claim result == (-25.0 <= flown.landing().body.position.x <= 25.0)
 
@@ -20,8 +23,9 @@ pub fn lands_inside(flown: Flight) -> Bool {
   flown.landing().body.position.x.abs() <= fence
 }
 
-// A flight, every reading that it took, and those of them that went into the notebook.
-pub data Attempt { flight: Flight, taken: List<Reading>, kept: List<Reading> }
+// A flight, every reading that it took, those of them that went into the notebook, and the strokes
+// that were paid for fetching it from over the fence.
+pub data Attempt { flight: Flight, taken: List<Reading>, kept: List<Reading>, fetching: Int }
 
 pub type Survey {
   pub readonly day: Day,
@@ -30,7 +34,11 @@ pub type Survey {
 }
   // The allowance never goes negative, and every stroke is either left or was spent on a flight.
   claim @strokes_left >= 0
-  claim @strokes_left + @attempts.sum(attempt => attempt.flight.setup.strokes) == @day.allowance
+  claim @strokes_left + spent_on(@attempts) == @day.allowance
+  // No flight pays for more than one fetching, and one that lands inside the fence pays for none.
+  claim every attempt in @attempts {
+    0 <= attempt.fetching <= 10 and if lands_inside(attempt.flight) { attempt.fetching == 0 }
+  }
   // Each flight is the one that its settings always make on this day.
   claim every attempt in @attempts {
     identical(attempt.flight, flight.fly(attempt.flight.setup, @day))
@@ -56,6 +64,10 @@ pub type Survey {
     }
   }
 
+spec fn spent_on(attempts: [Attempt]) -> Int {
+  attempts.sum(attempt => attempt.flight.setup.strokes + attempt.fetching)
+}
+
 spec fn has_kept(attempts: [Attempt], height: Int) -> Bool {
   any attempt in attempts {
     any reading in attempt.kept { reading.height == height }
@@ -68,13 +80,14 @@ pub fn Survey.new(day: Day) -> Survey {
   Survey { day, strokes_left: day.allowance, attempts: [] }
 }
 
-// The survey that these launches lead to. Any that it would have refused are left out.
-pub fn Survey.after(day: Day, launches: [Setup]) -> Survey {
+// The survey that these launches lead to. Any that it would have refused are left out. The first
+// `exempt` launches were made before fetching had a cost.
+pub fn Survey.after(day: Day, launches: [Setup], exempt: Int = 0) -> Survey {
   claim result.day == day
   claim if launches.is_empty() { result.attempts.is_empty() }
 
   var survey = Survey(day)
-  for setup in launches { _ = survey.launch(setup) }
+  for index, setup in launches { _ = survey.launch(setup, is_exempt: index < exempt) }
   survey
 }
 
@@ -85,25 +98,36 @@ pub fn launched(take survey: Survey, setup: Setup) -> Survey {
 }
 
 // Flying the earlier launches and then one more is the same as flying them all from the start.
-pub proof fn replays_in_order(day: Day, earlier: [Setup], all: [Setup], setup: Setup) {
-  require all == earlier + [setup]
-  require Survey.after(day, earlier) returns _
-  require launched(Survey.after(day, earlier), setup) returns _
-  claim identical(Survey.after(day, all), launched(Survey.after(day, earlier), setup))
+pub proof fn replays_in_order(day: Day, earlier: [Setup], all: [Setup], setup: Setup, exempt: Int) {
+  require all == earlier + [setup] and exempt <= earlier.size
+  require Survey.after(day, earlier, exempt) returns _
+  require launched(Survey.after(day, earlier, exempt), setup) returns _
+  claim identical(
+    Survey.after(day, all, exempt),
+    launched(Survey.after(day, earlier, exempt), setup),
+  )
 
   prove every n in 0..earlier.size + 1 {
     identical(
-      Survey.after.given(day, all).after(n).survey,
-      Survey.after.given(day, earlier).after(n).survey,
+      Survey.after.given(day, all, exempt).after(n).survey,
+      Survey.after.given(day, earlier, exempt).after(n).survey,
     )
   }
 }
 
 // Returns false if there aren't enough strokes left, or if there's nothing left to measure.
-pub fn Survey.launch(edit self, setup: Setup) -> Bool {
+pub fn Survey.launch(edit self, setup: Setup, is_exempt: Bool = false) -> Bool {
   claim result == (setup.strokes <= old @strokes_left and not old @is_complete())
   claim if not result { identical(self, old self) }
-  claim if result { @strokes_left == old @strokes_left - setup.strokes }
+
+  // A flight over the fence costs 10 strokes more than its pumping, or all that's left.
+  claim if result and @attempts.last() is some(latest) {
+    cost = setup.strokes + if is_exempt or lands_inside(latest.flight) { 0 } else { 10 }
+    @strokes_left == max(old @strokes_left - cost, 0)
+  }
+
+  // The strokes on show in mid-air are the same wherever it's going to land.
+  claim if result { @strokes_left_in_air() == old @strokes_left - setup.strokes }
 
   // The flight that's added is the one that was set up, in this day's weather.
   claim @day == old @day
@@ -130,9 +154,18 @@ pub fn Survey.launch(edit self, setup: Setup) -> Bool {
   flown = flight.fly(setup, @day)
   taken = logger.readings(flown, @day)
   kept = taken.filter(reading => lands_inside(flown) and not @has_reading(reading.height))
-  @strokes_left -= setup.strokes
-  @attempts.push(Attempt { flight: flown, taken, kept })
+  due = if is_exempt or lands_inside(flown) { 0 } else { fetching_cost }
+
+  // The allowance never goes negative, and refusing the launch would give its landing away.
+  fetching = min(due, @strokes_left - setup.strokes)
+  @strokes_left -= setup.strokes + fetching
+  @attempts.push(Attempt { flight: flown, taken, kept, fetching })
   true
+}
+
+// The strokes that were left before the latest flight came down.
+pub fn Survey.strokes_left_in_air(self) -> Int {
+  @strokes_left + (@attempts.last()?.fetching else 0)
 }
 
 // Whether one and the same flight reached this wanted height, passed it with its logger running
@@ -175,7 +208,7 @@ pub fn Survey.is_complete(self) -> Bool {
 }
 
 pub fn Survey.strokes_used(self) -> Int {
-  claim result == @attempts.sum(attempt => attempt.flight.setup.strokes)
+  claim result == spent_on(@attempts)
 
   @day.allowance - @strokes_left
 }

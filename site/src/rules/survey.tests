@@ -13,10 +13,19 @@ test "two flights fill in Monday" {
   expect not survey.launch(low)
 }
 
-test "a flight over either fence costs its strokes and keeps nothing" {
+test "a flight over either fence costs its strokes and 10 more, and keeps nothing" {
   survey = Survey.after(:monday, [Setup { ..high, tilt: each(-25, 20) }])
   expect not survey.attempts[0].taken.is_empty()
-  expect heights(survey).is_empty() and survey.strokes_used() == 20
+  expect heights(survey).is_empty() and survey.strokes_used() == 30
+}
+
+test "fetching takes what's left when that's under 10, and the launch isn't refused" {
+  (spare, fetching, left) = each((11, 10, 1), (10, 10, 0), (9, 9, 0), (1, 1, 0), (0, 0, 0))
+  dud = Setup { ..high, water: 0, strokes: 40 }
+  var survey = Survey.after(:monday, [dud, Setup { ..dud, strokes: 40 - spare }])
+  expect survey.launch(Setup { ..high, tilt: 20 })
+  expect survey.attempts[2].fetching == fetching and survey.strokes_left == left
+  expect survey.strokes_left_in_air() == spare
 }
 
 test "a height that's read twice is kept once" {

@@ -90,7 +90,7 @@ view Expectation() {
 
 // The striped end of the bar is what the next launch would cost.
 view Allowance() {
-  left = club.survey.strokes_left
+  left = club.strokes_left
   cost = min(club.next.strokes, left)
   percent = 100.0 / F64(club.day.allowance)
 
@@ -117,7 +117,7 @@ view LaunchButton() {
 }
 
 fn why_not() -> Text? {
-  left = club.survey.strokes_left
+  left = club.strokes_left
   if club.is_in_air { return "Stand clear!" }
   if left == 0 { return "No strokes left" }
   if club.next.strokes > left { return "Only {words.strokes(left)} left" }

@@ -1,4 +1,4 @@
-import test_tabs { css, open_tab, wait }
+import test_tabs { BrowserTab, becomes_true, css, open_tab, wait }
 import ../helpers { allowance, estimated, fly, open_day, set_up, slider }
 import ../rules/weather
 
@@ -33,7 +33,7 @@ test "a launch that went over the fence will do so again, and can still be made"
   fly(tab, 1000, 27, 0, 40)
   expect estimated(tab) == ["Will land 52 m left, over the fence"]
   fly(tab, 1000, 27, 0, 40)
-  expect allowance(tab) == "96 of 150 strokes left"
+  expect allowance(tab) == "76 of 150 strokes left"
   tab.type(slider("Tilt"), "1")
   expect estimated(tab) == ["Should land 3 m right", unread_10]
 }
@@ -87,4 +87,63 @@ test "each day's target for three stars is beside its allowance" {
     open_day(tab, weather.Day.all[i].label)
     expect tab.texts(css(".allowance small")) == ["Three stars take {par} strokes or fewer"]
   }
+}
+
+// This lands 27 m past the left fence.
+fn launch_stray() -> BrowserTab {
+  tab = open_tab("/")
+  tab.set_frame_rate(5)
+  open_day(tab, "Wednesday")
+  set_up(tab, 1000, 27, 0, 40)
+  tab.click("Launch")
+  tab
+}
+
+test "neither the count nor the bar shows the fetching until the rocket is down" {
+  set_time_limit(2m)
+  tab = launch_stray()
+  for _ in 0..12 {
+    expect allowance(tab) == "123 of 150 strokes left"
+    expect tab.attribute(css(".spare"), "style") == "width: 64%;"
+    wait(1s)
+  }
+
+  expect becomes_true(15s, () => tab.is_visible("Launch"))
+  expect allowance(tab) == "113 of 150 strokes left"
+}
+
+test "leaving in mid-air doesn't avoid the fetching" {
+  tab = launch_stray()
+  wait(4s)
+  match each("reload", "skip", "leave") {
+    "reload" => tab.reload()
+    "skip" => tab.click("Skip to the landing")
+    else => {
+      open_day(tab, "Monday")
+      expect allowance(tab) == "100 of 100 strokes left"
+      open_day(tab, "Wednesday")
+    }
+  }
+
+  expect allowance(tab) == "113 of 150 strokes left"
+}
+
+test "each flight is fetched once, and starting over gives the strokes back" {
+  tab = launch_stray()
+  tab.click("Skip to the landing")
+  tab.click("Watch flight 1")
+  wait(4s)
+  expect allowance(tab) == "113 of 150 strokes left"
+  tab.click("Skip to the landing")
+  expect allowance(tab) == "113 of 150 strokes left"
+  tab.reload()
+  expect allowance(tab) == "113 of 150 strokes left"
+
+  tab.click("Launch")
+  expect allowance(tab) == "86 of 150 strokes left"
+  tab.click("Skip to the landing")
+  expect allowance(tab) == "76 of 150 strokes left"
+  tab.click("Start over")
+  tab.click(css("dialog .danger"))
+  expect allowance(tab) == "150 of 150 strokes left"
 }

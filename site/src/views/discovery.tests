@@ -1,3 +1,4 @@
+import json
 import test_tabs { css, open_tab, wait }
 import ../helpers { allowance, estimated, fly, notebook, set_up, stars, winds_listed }
 
@@ -65,4 +66,18 @@ test "starting over in mid-air drops the flight and its readings" {
   wait(10s)
   expect allowance(tab) == "100 of 100 strokes left" and notebook(tab) == "No readings yet"
   expect tab.is_visible("Monday: Sunshine") and tab.is_enabled("Launch")
+}
+
+test "fetching counts toward the day's strokes, its stars and its best score" {
+  tab = open_tab("/")
+  fly(tab, 500, 12, 30, 30)
+  fly(tab, 800, 20, 0, 32)
+  fly(tab, 600, 13, 0, 25)
+  for _ in 0..2 {
+    expect tab.is_visible("Monday took 55 strokes. Three stars take 45 or fewer.")
+    expect stars(tab) == [2, 0, 0, 0, 0] and tab.count(css(".discovery .earned")) == 2
+    tab.reload()
+  }
+
+  expect json.decode<diary.Diary>(tab.stored(:local, "diary") else "").entry(:monday).best == 55
 }

@@ -52,7 +52,7 @@ view Debrief(attempt: Frozen<Attempt>) {
   <ul>
     if @too_high is some(height) {
       <li class="danger">
-        "{words.strokes(club.survey.strokes_left)} can't reach {height} m. Start over to finish the day."
+        "{words.strokes(club.strokes_left)} can't reach {height} m. Start over to finish the day."
       </li>
     }
     for remark in @remarks[..min(@remarks.size, most_remarks)] { <li>{remark}</li> }

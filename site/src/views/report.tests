@@ -75,7 +75,7 @@ test "a rocket whose path meets the ground 4 cm past the fence loses its reading
   fly(tab, 150, 23, 28, 11)
   expect heading(tab) == "Lost 10 m over the fence"
   expect tab.is_visible("It landed 1 m past the right fence. Tilt more to the left.")
-  expect notebook(tab) == "No readings yet" and allowance(tab) == "207 of 230 strokes left"
+  expect notebook(tab) == "No readings yet" and allowance(tab) == "197 of 230 strokes left"
 
   fly(tab, 150, 23, 27, 11)
   expect heading(tab) == "Brought back 10 m" and notebook(tab) == "13.0 °C at 10 m"
