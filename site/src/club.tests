@@ -136,3 +136,45 @@ test "a player whose saved week can't be read is told so, and its text is kept" 
   expect tab.stored(:local, "diary.unread") == damaged
   expect tab.count(role(:alert), showing: "couldn't be read") == 0
 }
+
+fn strokes_in_logbook(tab: BrowserTab) -> List<Text> {
+  tab.texts(css(".logbook tbody td:nth-child(3)"))
+}
+
+test "a day that was finished before fetching had a cost keeps its strokes and its stars"
+    with test_tabs {
+  stray = Setup { water: 500, strokes: 12, tilt: 30, timer: 30 }
+  tab = open_blank_tab()
+  tab.store(:local, "diary", diary.old_text(:monday, [stray] + diary.solution(:monday), best: 45))
+  tab.visit("/")
+  expect tab.texts(css(".score")) == ["Monday took 45 strokes."]
+  expect stars(tab) == [3, 0, 0, 0, 0] and tab.count(css(".discovery .earned")) == 3
+  expect strokes_in_logbook(tab) == ["12", "20", "13"]
+}
+
+test "a stray flight from before fetching had a cost stays free, and the same one again doesn't"
+    with test_tabs {
+  stray = Setup { water: 1000, strokes: 27, tilt: 0, timer: 40 }
+  old_remark = "It landed 27 m past the left fence. Tilt more to the right."
+  tab = open_blank_tab()
+  tab.store(:local, "diary", diary.old_text(:wednesday, [stray]))
+  tab.visit("/")
+  expect allowance(tab) == "123 of 150 strokes left" and strokes_in_logbook(tab) == ["27"]
+  expect tab.is_visible(old_remark)
+
+  fly(tab, 1000, 27, 0, 40)
+  for _ in 0..2 {
+    expect allowance(tab) == "86 of 150 strokes left"
+    expect strokes_in_logbook(tab) == ["27", "27 + 10"]
+    tab.reload()
+  }
+
+  tab.click("Watch flight 1")
+  tab.click("Skip to the landing")
+  expect tab.is_visible(old_remark)
+
+  tab.click("Start over")
+  tab.click(css("dialog .danger"))
+  fly(tab, 1000, 27, 0, 40)
+  expect allowance(tab) == "113 of 150 strokes left" and strokes_in_logbook(tab) == ["27 + 10"]
+}

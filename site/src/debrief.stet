@@ -33,8 +33,15 @@ pub fn headline(attempt: Attempt) -> Text {
 }
 
 // The most useful remarks come first.
-pub fn remarks(flown: Flight, day: Day) -> List<Text> {
-  all = [on_fence(flown), on_logger(flown), on_water(flown, day), on_climb(flown), on_valve(flown)]
+pub fn remarks(attempt: Attempt, day: Day) -> List<Text> {
+  flown = attempt.flight
+  all = [
+    on_fence(attempt),
+    on_logger(flown),
+    on_water(flown, day),
+    on_climb(flown),
+    on_valve(flown),
+  ]
   all.filter_map(remark => remark)
 }
 
@@ -51,11 +58,18 @@ fn is_dud(flown: Flight) -> Bool { flown.peak().height() < 1.0 }
 
 fn is_valve_open(flown: Flight) -> Bool { flown.at(0).bottle.pressure == bottle.valve_pressure }
 
-fn on_fence(flown: Flight) -> Text? {
+fn on_fence(attempt: Attempt) -> Text? {
+  flown = attempt.flight
   if survey.lands_inside(flown) { return none }
   x = flown.landing().body.position.x
   beyond = (x.abs() - survey.fence).ceil().to_fixed(0)
-  "It landed {beyond} m past the {words.side(x)} fence. Tilt more to the {words.side(-x)}."
+  cost = if attempt.fetching == 0 {
+    ""
+  } else {
+    ", and fetching it cost {words.strokes(attempt.fetching)}"
+  }
+
+  "It landed {beyond} m past the {words.side(x)} fence{cost}. Tilt more to the {words.side(-x)}."
 }
 
 fn on_logger(flown: Flight) -> Text? {

@@ -3,7 +3,7 @@ import ./rules/setup { Setup, Strokes, Tilt, Timer, Water }
 // The headline and then the remarks, for Monday's first flight.
 fn told(water: Water, strokes: Strokes, tilt: Tilt, timer: Timer) -> List<Text> {
   attempt = survey.Survey.after(:monday, [Setup { water, strokes, tilt, timer }]).attempts[0]
-  [headline(attempt)] + remarks(attempt.flight, :monday)
+  [headline(attempt)] + remarks(attempt, :monday)
 }
 
 test "a good flight says what it brought back" {
@@ -14,11 +14,13 @@ test "a good flight says what it brought back" {
 test "a flight over the fence says which way to tilt, and that 20 m was just missed" {
   expect told(800, 20, 20, 31) == [
     "Lost 30 m over the fence",
-    "It landed 23 m past the right fence. Tilt more to the left.",
+    "It landed 23 m past the right fence, and fetching it cost 10 strokes. Tilt more to the left.",
     "The logger ran between 37.7 m and 20.5 m.",
   ]
-  expect told(800, 20, -30, 70)[..2]
-    == ["Over the fence", "It landed 44 m past the left fence. Tilt more to the right."]
+  expect told(800, 20, -30, 70)[..2] == [
+    "Over the fence",
+    "It landed 44 m past the left fence, and fetching it cost 10 strokes. Tilt more to the right.",
+  ]
 }
 
 test "a timer that's too late or too early is pointed out" {
@@ -150,7 +152,7 @@ fn statements(flown: Flight) -> [(Str, Bool); 9] {
 // Checks what the report says of a launch, follows each piece of its advice, and returns those.
 fn follow(launch: Setup, day: Day) -> List<Advice> {
   attempt = survey.Survey.after(day, [launch]).attempts[0]
-  said = remarks(attempt.flight, day)
+  said = remarks(attempt, day)
   report = ([headline(attempt)] + said).join(" ")
   untrue =
     statements(attempt.flight).filter(((phrase, holds)) => report.contains(phrase) and not holds)

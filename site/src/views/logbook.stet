@@ -8,10 +8,12 @@ import ../rules/estimate
 import ../rules/survey { Survey }
 import ../words
 
+// The strokes are the total that the column sorts by, including the fetching.
 data Row {
   number: Int,
   water: Int,
   strokes: Int,
+  fetching: Int,
   tilt: Int,
   timer: Int,
   peak: F64,
@@ -28,7 +30,8 @@ fn Row.of_attempt(notebook: Survey, index: Int) -> Row {
   Row {
     number: index + 1,
     water: flown.setup.water,
-    strokes: flown.setup.strokes,
+    strokes: flown.setup.strokes + attempt.fetching,
+    fetching: attempt.fetching,
     tilt: flown.setup.tilt,
     timer: flown.setup.timer_ms(),
     peak: flown.peak().height(),
@@ -42,6 +45,7 @@ fn Row.text(self, field: Str) -> Text {
   match field {
     "number" => "{@number}"
     "water" => "{@water} mL"
+    "strokes" if @fetching > 0 => "{@strokes - @fetching} + {@fetching}"
     "strokes" => "{@strokes}"
     "tilt" => words.tilt(@tilt)
     "timer" => words.seconds(@timer)

@@ -18,7 +18,7 @@ test "a flight is written down when it lands, and the flights can be sorted" {
   expect tab.texts(css(".logbook tbody tr:first-child td")) == [
     "1",
     "800 mL",
-    "20",
+    "20 + 10",
     "20° right",
     "3.2 s",
     "37.7 m",
@@ -31,6 +31,22 @@ test "a flight is written down when it lands, and the flights can be sorted" {
   tab.click("Skip to the landing")
   tab.click("Peak")
   expect column(tab, 6) == ["6.7 m", "6.7 m", "37.7 m"]
+}
+
+test "the Strokes column adds the fetching just past the fence, and sorts by the total" {
+  tab = open_tab("/")
+  open_day(tab, "Tuesday")
+  for (water, strokes, tilt, timer, left) in [
+    (600, 13, 8, 25, 117), (600, 13, 9, 25, 94), (800, 20, -17, 32, 74),
+  ] {
+    fly(tab, water, strokes, tilt, timer)
+    expect allowance(tab) == "{left} of 130 strokes left"
+  }
+
+  expect column(tab, 3) == ["13", "13 + 10", "20"]
+  expect column(tab, 8) == ["25 m right", "26 m right", "2 m right"]
+  tab.click("Strokes")
+  expect column(tab, 1) == ["1", "3", "2"]
 }
 
 test "watching a flight again costs nothing, and the graphs stay with it until the next launch" {

@@ -42,7 +42,7 @@ view Briefing() {
 }
 
 view Debrief(attempt: Frozen<Attempt>) {
-  live remarks = debrief.remarks(attempt.flight, club.day)
+  live remarks = debrief.remarks(attempt.value, club.day)
   live too_high = coach.out_of_reach(club.survey.value)
   live expected = estimate.at_launch(club.survey.value, club.shown_index)
   live miss = debrief.on_estimate(@expected.x, attempt.flight.landing().body.position.x)

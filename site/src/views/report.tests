@@ -74,7 +74,9 @@ test "a rocket whose path meets the ground 4 cm past the fence loses its reading
   open_day(tab, "Friday")
   fly(tab, 150, 23, 28, 11)
   expect heading(tab) == "Lost 10 m over the fence"
-  expect tab.is_visible("It landed 1 m past the right fence. Tilt more to the left.")
+  expect tab.is_visible(
+    "It landed 1 m past the right fence, and fetching it cost 10 strokes. Tilt more to the left."
+  )
   expect notebook(tab) == "No readings yet" and allowance(tab) == "197 of 230 strokes left"
 
   fly(tab, 150, 23, 27, 11)
@@ -102,4 +104,46 @@ test "that remark takes the place of none of the other three" {
   said = tab.texts(css(".report li"))
   expect said.size == 4 and said[2] == "With less water, the same strokes would fly higher."
   expect said[3].starts_with("It was expected to land at the stand")
+}
+
+test "the remark on the fence gives the cost of fetching, and the others are as they were" {
+  tab = open_tab("/")
+  open_day(tab, "Wednesday")
+  fly(tab, 1000, 27, 0, 40)
+  expect tab.texts(css(".report li")) == [
+    "It landed 27 m past the left fence, and fetching it cost 10 strokes. Tilt more to the right.",
+    "The logger ran between 64.3 m and 46.1 m.",
+    "It was expected to land at the stand, but some of the wind was a guess.",
+  ]
+}
+
+test "a dud isn't fetched, and a stray flight that logged nothing is" {
+  tab = open_tab("/")
+  fly(tab, 0, 5, 10, 20)
+  expect heading(tab) == "No lift-off" and allowance(tab) == "95 of 100 strokes left"
+  fly(tab, 500, 12, 30, 30)
+  expect heading(tab) == "Over the fence" and allowance(tab) == "73 of 100 strokes left"
+  expect tab.is_visible(
+    "It landed 8 m past the right fence, and fetching it cost 10 strokes. Tilt more to the left."
+  )
+}
+
+test "the report and the logbook give what fetching really took, when few strokes were left" {
+  (spare, strokes, cost) = each(
+    (3, "12 + 3", ", and fetching it cost 3 strokes"),
+    (1, "12 + 1", ", and fetching it cost 1 stroke"),
+    (0, "12", ""),
+  )
+  tab = open_tab("/")
+  for dud in [40, 40, 8 - spare] { fly(tab, 0, dud, 0, 30) }
+  set_up(tab, 500, 12, 30, 30)
+  tab.click("Launch")
+  expect allowance(tab) == "{spare} of 100 strokes left"
+  tab.click("Skip to the landing")
+  expect allowance(tab) == "0 of 100 strokes left"
+  expect tab.texts(css(".report li"))[..2] == [
+    "0 strokes can't reach 40 m. Start over to finish the day.",
+    "It landed 8 m past the right fence{cost}. Tilt more to the left.",
+  ]
+  expect tab.texts(css(".logbook tbody td:nth-child(3)"))[3] == strokes
 }
