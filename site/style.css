@@ -90,6 +90,11 @@ canvas { display: block; width: 100%; height: 100%; min-height: 0 }
 .logbook { margin-top: 12px; padding: 12px 16px }
 .logbook h2 { margin-bottom: 6px }
 
+/* On a small laptop the report is narrow, so it needs more height to show the whole briefing. */
+@media (max-width: 1279px) {
+  .board { grid-template-rows: minmax(0, 1fr) 182px 264px }
+}
+
 /* On a tablet, the controls sit beside the field and everything else goes below. */
 @media (max-width: 1120px) {
   .board {

@@ -38,6 +38,7 @@ view Briefing() {
     "The club wants the temperature at each dashed line. The rocket logs the lines that it passes "
     "in the {logger.logging_ms / 1000} seconds after its parachute opens. "
     <b>"Land inside the fence to keep them."</b>
+    " Fetching a rocket from over the fence costs {words.strokes(survey.fetching_cost)}."
   </p>
 }
 
