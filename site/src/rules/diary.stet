@@ -30,6 +30,11 @@ pub fn Diary.entry(self, day: Day) -> Entry { @entries.get(day.name) else Entry 
 pub fn Diary.survey(self, day: Day) -> Survey {
   claim result.day == day
 
+  // A day that was saved before fetching had a cost pays only for its pumping.
+  claim if @entry(day).liable == 0 {
+    every attempt in result.attempts { attempt.fetching == 0 }
+  }
+
   entry = @entry(day)
   Survey.after(day, entry.launches, entry.exempt())
 }
@@ -54,6 +59,11 @@ pub fn Diary.launch(edit self, day: Day, setup: Setup) -> Bool {
   claim if result { identical(@survey(day), survey.launched(earlier, setup)) }
   claim every height: Int {
     if earlier.has_earned(height) { @survey(day).has_earned(height) }
+  }
+
+  // No earlier flight is charged again, or for the first time.
+  claim if result {
+    identical(@survey(day).attempts[..earlier.attempts.size], earlier.attempts[..])
   }
 
   // A score is only for completing the day, and it replaces only a worse one.

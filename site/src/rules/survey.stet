@@ -85,6 +85,9 @@ pub fn Survey.new(day: Day) -> Survey {
 pub fn Survey.after(day: Day, launches: [Setup], exempt: Int = 0) -> Survey {
   claim result.day == day
   claim if launches.is_empty() { result.attempts.is_empty() }
+  claim if exempt >= launches.size {
+    every attempt in result.attempts { attempt.fetching == 0 }
+  }
 
   var survey = Survey(day)
   for index, setup in launches { _ = survey.launch(setup, is_exempt: index < exempt) }
@@ -124,6 +127,13 @@ pub fn Survey.launch(edit self, setup: Setup, is_exempt: Bool = false) -> Bool {
   claim if result and @attempts.last() is some(latest) {
     cost = setup.strokes + if is_exempt or lands_inside(latest.flight) { 0 } else { 10 }
     @strokes_left == max(old @strokes_left - cost, 0)
+  }
+
+  // Nobody gains a score by a fetching that they couldn't pay for in full.
+  claim if result and not is_exempt and @attempts.last() is some(latest) {
+    lands_inside(latest.flight)
+      or latest.fetching == 10
+      or @strokes_left == 0 and not @is_complete()
   }
 
   // The strokes on show in mid-air are the same wherever it's going to land.
