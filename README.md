@@ -9,7 +9,7 @@ A science club wants to know the temperature of the air above its field, and all
 
 ## How to play
 
-Choose the water, the pump strokes, the tilt and the parachute's timer, and press Launch. When the parachute opens, a logger runs for 4 seconds and reads each dashed line that the rocket passes. Land inside the fence, and those readings fill in the picture of the air. Read every line before the day's strokes run out. Fewer strokes earn more stars.
+Choose the water, the pump strokes, the tilt and the parachute's timer, and press Launch. When the parachute opens, a logger runs for 4 seconds and reads each dashed line that the rocket passes. Land inside the fence, and those readings fill in the picture of the air. Land over it, and fetching the rocket costs 10 strokes. Read every line before the day's strokes run out. Fewer strokes earn more stars.
 
 There are five days, each with its own wind and something different to find out. Once a flight has landed, the field shows its whole path. Point at a graph, or Tab to it and use the arrow keys, to see that moment of the flight. Watch any flight again from the logbook.
 
@@ -43,7 +43,11 @@ These hold for every input, by `stet prove`. They take for granted that a flight
 - **The estimate gives nothing away.** It repeats a landing that's in the logbook, or else is worked out from the known winds and the sliders alone, by code that never looks up a day's wind. There's one exactly while the day is incomplete, and a height that it names is the lowest unread one. The straight lines between known winds, and where "Should land" comes out, are only tested.
 - **A launch that "Will land" somewhere lands exactly there.** One that's in the logbook always gets that certainty. That one which stays low enough gets it too is only tested, and so are the words and the mark.
 - **A flight's Expected place is the estimate from just before its launch, and no later launch changes it.** That the logbook and the report show it is only tested.
-- **The allowance is a whole number that never goes negative.** The strokes left and the strokes spent always add up to the day's allowance. A launch is refused exactly when it needs more than is left or the day is complete.
+- **The allowance is a whole number that never goes negative.** The strokes left and the strokes spent on pumping and fetching always add up to the day's allowance. A launch is refused exactly when its pumping needs more than is left or the day is complete.
+- **A flight that lands inside the fence costs only its pumping.** A new one that lands over it costs 10 strokes more, or all that's left if that's fewer, in which case the day is left incomplete with no strokes. What the report and the logbook say of it is only tested.
+- **No flight is charged for twice.** Each pays for one fetching at most, and no later launch changes what it paid. That watching it again or reloading changes nothing on the page is only tested.
+- **The count of strokes for a rocket in mid-air is what was left before, less its pumping,** wherever it's going to land. That the page shows this count until the rocket is down is only tested.
+- **A saved day with no launch that's liable for fetching pays for none,** and adding flights to it never charges the earlier ones. That text from before this rule reads as such a day is only tested.
 - **The diary, which is what's saved, records each accepted launch and no refused one.** A refused launch changes nothing in it. Flying a day's recorded launches again gives the same flights, readings and strokes left. Launching or starting over leaves the other days alone.
 - **No launch or fresh start lowers a day's best stars, and a day that's complete has its stars.** A launch changes the best score only by completing the day for the first time or in fewer strokes, and three stars are for the par or less. Where two stars end is only tested.
 - **When the coach finds too little or too much water, 50 mL more or less does fly higher,** with the other sliders left alone. That's checked on every call, by flying it, and the coach keeps quiet if it doesn't. That the coach ever speaks is only tested, and so are its words and the rest of the advice.
@@ -56,10 +60,10 @@ These hold for every input, by `stet prove`. They take for granted that a flight
 - That each day can be finished with three stars.
 - The advice. Tests follow every piece that's given on 3,240 launches across the week, and on generated ones, and check that it does what it says, and that what the report says of the lift-off, the parachute and the fence is true. Advice to tilt, or to pump a dud, may take several notches. The warning that a height is out of reach is compared with the best launches for each number of strokes.
 - Saving, reloading, two tabs, and interrupting a flight. A finished week, as the first version saved it, is opened and still has its stars, and the readings that its launches earn today. A saved day that now lacks a height is flown on. Recorded results for other launches notice a change to the physics or the weather.
-- What the page shows. Tests read back its figures, and sample pixels of the field, the close-up, the graphs and the picture of the air. They also check that the keyboard reaches the moments that pointing at a graph shows. Generated flights, and the highest and farthest, are checked to be all in the field's picture once they've landed, at sizes from a phone's to a large screen's. The close-up is checked to be clear of the field at nine widths, and each day's temperatures to be clear of its winds at four. The wind's arrows are measured, and the estimate's mark is looked for in the picture and at both edges. The scenery was only looked at.
+- What the page shows. Tests read back its figures, and sample pixels of the field, the close-up, the graphs and the picture of the air. They also check that the keyboard reaches the moments that pointing at a graph shows. Generated flights, and the highest and farthest, are checked to be all in the field's picture once they've landed, at sizes from a phone's to a large screen's. The close-up is checked to be clear of the field at nine widths, and each day's temperatures to be clear of its winds at four. Each day's briefing is checked to need no scrolling at nine widths, in one font. The wind's arrows are measured, and the estimate's mark is looked for in the picture and at both edges. The scenery was only looked at.
 - Which noises a flight makes, and when. Nobody has listened to them.
 
-The sliders' limits are checked at run time, as saved text is read.
+The sliders' limits, and that a day has no more liable launches than launches, are checked at run time, as saved text is read.
 
 ## Choices that the brief left open
 
@@ -68,16 +72,18 @@ The sliders' limits are checked at run time, as saved text is read.
 - A flight is worked out in steps of 20 ms or less, and its path is straight within a step. The fence, the marker, the report and the logbook all go by where that path meets the ground. The landing's time is the end of that step.
 - A day's weather is the same on every flight, so the same launch always does the same thing.
 - A safety valve holds the pressure at 8 bar, and strokes beyond that are still spent.
-- A launch is paid for and saved at once, and its readings show when it lands. Leaving in mid-air skips to the landing.
+- A launch is paid for and saved at once, and its readings and any fetching show when it lands. Leaving in mid-air skips to the landing, and another tab shows the flight as landed from the start.
 - The field's camera follows a rocket in the air. Once it lands, the picture takes in the whole path, the landing place and both fences, and stays that way while a graph is looked into. A flight that fits keeps the usual scale. Otherwise the camera slides sideways and pulls back as far as it has to, and then the field's heights may not line up with the picture of the air. Where pulling back would crowd the heights' labels, as for the longest flights on a phone, the picture is narrowed instead, so the path looks steeper than it was.
 - The estimate's mark is a hollow ring, or an arrow at the edge, labeled "Next launch". The label is left out where it would run into a real landing's. Watching a flight again hides the estimate, and looking into a graph doesn't. It's given even for a launch that needs more strokes than are left.
 - The Expected column and the report give just the place, without "over the fence", as Landed does. Estimates aren't saved, but are worked out again from the flights before each one.
 - The sky's streaks, the clouds and the trees move with the true wind. They give no figure.
 - "On to…" and "The week is done" go by the best scores, even if a saved day now lacks a height.
+- From 1121 to 1279 pixels wide, the report and the graphs take 48 pixels from the field's height, so that the briefing fits. A long report may still scroll on a laptop.
 - The close-up never covers the field. On a phone it's beside Launch.
 - Sliders that were moved but not launched aren't remembered. Coming back to a day puts them at its latest launch.
 - Starting a day over gives back its allowance and clears its readings. Its best stars stay, and starting over in mid-air keeps the stars that the flight would have earned.
-- The browser saves the launches and each day's best score. There's one set of physics, and saved launches are flown again by it on each visit, so they may gain or lose readings when it changes. A saved best score stays, unless those launches now complete the day in fewer strokes, and then any after that are left out. A day that now lacks a height can be flown on with the strokes that it has left.
+- The browser saves the launches, how many of each day's are liable for fetching, and each day's best score. There's one set of physics, and saved launches are flown again by it on each visit, so they may gain or lose readings when it changes. A saved best score stays, unless those launches now complete the day in fewer strokes, and then any after that are left out. A day that now lacks a height can be flown on with the strokes that it has left.
+- A version of the page from before fetching had a cost drops those counts if it saves, and the flights so far are then free.
 - A saved score is taken on trust, so editing the browser's storage can give any stars.
 - Saved text that can't be read costs the whole week, and the page says so. The old text is kept under "diary.unread", but the page can't bring it back.
 - Two tabs need only usually agree. If both launch within a few milliseconds, one launch may be lost.
