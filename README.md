@@ -31,27 +31,48 @@ There are five days, each with its own wind and something different to find out.
 
 ## The rules, and what's proved
 
-These hold for every input, by `stet prove`. They take for granted that a flight comes to an end, which is only tested.
+`stet prove` proves these for every input, apart from the parts that are called tested. Three gaps apply to them all:
 
-- **Thrust ends when the water or the pressure runs out.** At each step of a flight, the thrust is above zero exactly when both are left, and once it has ended it never starts again. A flight starts with the bottle for its own water and strokes, and gains no water or pressure after that. How much pressure a stroke gives, and how the thrust moves the rocket, are only tested.
-- **No water that isn't there gives any push, however much was poured.** Each step's push is in proportion to the water that leaves in that step, rounded up to a micronewton. How fast the water leaves is only tested.
-- **A rocket stays where it first comes down,** even if it's still thrusting. That moment is its landing, and that's the place that has to be inside the fence, which is 25 m from the stand on each side. Exactly 25 m is inside.
-- **The landing place of a step is where its straight line meets the ground,** to within rounding, for a step within 1 km of the stand that starts at least a nanometer up. That a flight takes its landing from its own last step is only tested.
-- **The logger reads each wanted height that the rocket passes in the 4 seconds after its timer goes off, and no other.** Each reading has that day's temperature and wind for its height. Looking those up in the weather's table is only tested, at every wanted height, and so is that the parachute opens on the timer.
-- **A reading is kept only for a height that was reached, on a flight that landed inside the fence.** The notebook has exactly the heights that such flights logged, and a later launch never removes one. A day is complete exactly when all of its wanted heights are there. That none is listed twice is only tested.
-- **The club knows the wind at the ground and at each height whose reading was kept, and nowhere else.** Each is the day's true wind there. That the picture of the air shows just those is only tested.
-- **The estimate gives nothing away.** It repeats a landing that's in the logbook, or else is worked out from the known winds and the sliders alone, by code that never looks up a day's wind. There's one exactly while the day is incomplete, and a height that it names is the lowest unread one. The straight lines between known winds, and where "Should land" comes out, are only tested.
-- **A launch that "Will land" somewhere lands exactly there.** One that's in the logbook always gets that certainty. That one which stays low enough gets it too is only tested, and so are the words and the mark.
-- **A flight's Expected place is the estimate from just before its launch, and no later launch changes it.** That the logbook and the report show it is only tested.
-- **The allowance is a whole number that never goes negative.** The strokes left and the strokes spent on pumping and fetching always add up to the day's allowance. A launch is refused exactly when its pumping needs more than is left or the day is complete.
-- **A flight that lands inside the fence costs only its pumping.** A new one that lands over it costs 10 strokes more, or all that's left if that's fewer, in which case the day is left incomplete with no strokes. What the report and the logbook say of it is only tested.
-- **No flight is charged for twice.** Each pays for one fetching at most, and no later launch changes what it paid. That watching it again or reloading changes nothing on the page is only tested.
-- **The count of strokes for a rocket in mid-air is what was left before, less its pumping,** wherever it's going to land. That the page shows this count until the rocket is down is only tested.
-- **A saved day with no launch that's liable for fetching pays for none,** and adding flights to it never charges the earlier ones. That text from before this rule reads as such a day is only tested.
-- **The diary, which is what's saved, records each accepted launch and no refused one.** A refused launch changes nothing in it. Flying a day's recorded launches again gives the same flights, readings and strokes left. Launching or starting over leaves the other days alone.
-- **No launch or fresh start lowers a day's best stars, and a day that's complete has its stars.** A launch changes the best score only by completing the day for the first time or in fewer strokes, and three stars are for the par or less. Where two stars end is only tested.
-- **When the coach finds too little or too much water, 50 mL more or less does fly higher,** with the other sliders left alone. That's checked on every call, by flying it, and the coach keeps quiet if it doesn't. That the coach ever speaks is only tested, and so are its words and the rest of the advice.
-- **Start over never runs without a yes** from its dialog, and nothing writes to the browser's storage but launching, starting over and the sound switch. These rest on Stet's experimental model of a page. That the page hands the diary the day and the launch that are on show, and saves just what the diary makes of them, is only tested.
+- They're about the game's rules. That the page hands those the day and the launch on show, and shows and saves their answers, is only tested.
+- That a saved week comes back the same from the browser's storage is only tested.
+- They take for granted that a flight comes to an end, which is only tested.
+
+### The flight
+
+- **Thrust ends when the water or the pressure runs out.** There's thrust exactly while both are left, and it never starts again. A flight starts with the water and the strokes that were chosen, and gains no water or pressure. How much pressure a stroke gives, and how the thrust moves the rocket, are only tested.
+- **Only water that leaves the bottle gives a push.** A flight is worked out in short steps, and a step that runs out of water gets just that water's share of the push. How fast the water leaves is only tested.
+- **A rocket stays where it first comes down,** even if it's still thrusting. That place has to be inside the fence, which is 25 m from the stand on each side. Exactly 25 m is inside.
+- **It lands where its path meets the ground.** The formula for that place is proved, to within rounding, for a step that's within 1 km of the stand and starts at least a nanometer up. That a flight applies it to its last step is only tested.
+
+### The readings
+
+- **The logger reads each wanted height that the rocket passes in the 4 seconds after its timer goes off, and no other.** Each reading has that day's temperature and wind for its height. Looking those up in the weather's table is only tested, and so is that the parachute opens on the timer.
+- **A reading is kept only for a height that was reached, on a flight that landed inside the fence.** Every height that such a flight logs is kept, and no later launch removes one. A day is complete exactly when it has all of its wanted heights. That none is listed twice is only tested.
+
+### The estimate
+
+- **The club knows the true wind at the ground and at each height whose reading was kept, and nowhere else.**
+- **The estimate gives nothing away.** It repeats a landing from the logbook, or else comes from the known winds and the sliders alone. There's an estimate exactly while the day is incomplete, and a height that it names is the lowest unread one. The guess at the unknown winds, and so the place that "Should land" gives, is only tested.
+- **A launch that "Will land" somewhere lands exactly there.** A launch that's in the logbook always gets "Will land". That one which stays low enough gets it too is only tested.
+- **A flight's Expected place is the estimate from just before its launch,** and no later launch changes it.
+
+### The strokes
+
+- **The allowance is a whole number that never goes negative.** The strokes left and those spent on pumping and fetching always add up to the day's allowance. A launch is refused exactly when its pumping needs more than is left, or the day is complete.
+- **A flight that lands inside the fence costs only its pumping.** One that lands over it costs 10 strokes more. If fewer are left, it takes them all, and the day is left incomplete.
+- **No flight is charged for twice.** Each pays for one fetching at most, and no later launch changes what it paid. That watching it again or reloading costs nothing is only tested.
+- **In mid-air, the count of strokes has lost only the pumping,** wherever the rocket is going to land. That the page shows this count until the landing is only tested, and another tab doesn't wait.
+- **Flights from before fetching had a cost are never charged for it,** even when more are added to their day. Telling from the saved text which flights those are is only tested.
+
+### The week
+
+- **Each launch that's accepted is recorded, and one that's refused changes nothing.** Flying a day's recorded launches again gives the same flights, readings and strokes left, as long as the physics hasn't changed. Launching or starting over leaves the other days alone.
+- **Launching or starting over never lowers a day's best stars, and a complete day has its stars.** A launch changes the best score only by completing the day for the first time, or in fewer strokes. Three stars are for the day's target or fewer. The line between two stars and one is only tested.
+- **Start over never runs without a yes,** and only launching, starting over and the sound switch write to the browser's storage. These two are proved of the page itself, and rest on Stet's experimental model of a page.
+
+### The advice
+
+- **When the report says that more or less water would fly higher, 50 mL more or less does,** with the other sliders left alone. That's checked on every call, by flying it, and the report keeps quiet if it doesn't. That this advice is ever given is only tested, and so is all the other advice.
 
 ## What's only tested
 
@@ -63,7 +84,7 @@ These hold for every input, by `stet prove`. They take for granted that a flight
 - What the page shows. Tests read back its figures, and sample pixels of the field, the close-up, the graphs and the picture of the air. They also check that the keyboard reaches the moments that pointing at a graph shows. Generated flights, and the highest and farthest, are checked to be all in the field's picture once they've landed, at sizes from a phone's to a large screen's. The close-up is checked to be clear of the field at nine widths, and each day's temperatures to be clear of its winds at four. Each day's briefing is checked to need no scrolling at nine widths, in one font. The wind's arrows are measured, and the estimate's mark is looked for in the picture and at both edges. The scenery was only looked at.
 - Which noises a flight makes, and when. Nobody has listened to them.
 
-The sliders' limits, and that a day has no more liable launches than launches, are checked at run time, as saved text is read.
+As saved text is read, it's checked to keep within the sliders' limits, and not to count more chargeable launches than a day has.
 
 ## Choices that the brief left open
 
