@@ -1,7 +1,7 @@
 // What players have already saved. Their launches are flown again on each visit, so if a change
 // makes one of these tests fail, it takes readings away from people who had earned them.
 import json
-import test_tabs { BrowserTab, css, open_blank_tab, role }
+import test_tabs { BrowserTab, TabStorageArea, css, open_blank_tab, role }
 import ./helpers { allowance, fly, notebook, open_day, stars }
 import ./rules/survey { Survey }
 import ./rules/flight
@@ -177,4 +177,49 @@ test "a stray flight from before fetching had a cost stays free, and the same on
   tab.click(css("dialog .danger"))
   fly(tab, 1000, 27, 0, 40)
   expect allowance(tab) == "113 of 150 strokes left" and strokes_in_logbook(tab) == ["27 + 10"]
+}
+
+type Play = launch(Setup) | start_over
+type Plays = List<(Day, Play)> where 1 <= it.size <= 4
+
+// Makes the play on the page, and in the diary that the page should then have.
+fn make_play(tab: BrowserTab, edit expected: Diary, day: Day, choice: Play) {
+  open_day(tab, day.label)
+  before = expected.survey(day)
+  match choice {
+    :launch(it) => if expected.launch(day, it) { fly(tab, it.water, it.strokes, it.tilt, it.timer) }
+    :start_over => if not before.attempts.is_empty() {
+      tab.click(if before.is_complete() { "Fly {day.label} again" } else { "Start over" })
+      tab.click(css("dialog .danger"))
+      expected.start_over(day)
+    }
+  }
+}
+
+// A kill can put every area but :unsent back as it was. test/killed_browser.py makes real ones.
+test "whatever is played, in a new week or an old one, is all there after a kill" (
+  plays: Plays,
+  is_old_week: Bool,
+) with test_tabs {
+  set_time_limit(3m)
+  old_text: Text? = if is_old_week { saved_week.utf8_lossy() } else { none }
+  tab = open_blank_tab()
+  tab.store(:local, "diary", old_text)
+  tab.visit("/")
+  var expected = if is_old_week { json.decode<Diary>(saved_week) } else { Diary() }
+  for (day, choice) in plays { make_play(tab, edit expected, day, choice) }
+
+  for area in [TabStorageArea.local, :session, :device, :tab] {
+    for key in tab.stored_keys(area) { tab.store(area, key, none, is_heard: false) }
+  }
+
+  tab.store(:local, "diary", old_text, is_heard: false)
+  tab.reload()
+  expect stars(tab) == Day.all.map(day => expected.best_stars(day))
+  for day in Day.all {
+    open_day(tab, day.label)
+    flown = expected.survey(day)
+    expect tab.count(css(".logbook tbody button")) == flown.attempts.size
+    expect flown.is_complete() or allowance(tab).starts_with("{flown.strokes_left} of")
+  }
 }
