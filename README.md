@@ -4,6 +4,7 @@ A science club wants to know the temperature of the air above its field, and all
 
     stet run --watch    # serves it at http://127.0.0.1:8080, and needs Node 22.15 or later
     stet test           # the page's tests need Chromium
+    stet test --scripts # also plays the built site in a real Chromium, and needs Python 3
     stet prove
     stet release        # writes the site to site/dist
 
@@ -28,6 +29,16 @@ There are five days, each with its own wind and something different to find out.
 - The fetching shows when the rocket lands, and leaving in mid-air doesn't avoid it. Until then, the strokes on show have lost only the pumping.
 - The report and the logbook give what the fetching really took, as in "27 + 10" or "27 + 3", and the logbook sorts by the total. If it took nothing, they don't mention it.
 - Flights that were saved before fetching had a cost are never charged. Flights that are added to such a day are.
+
+## Saving
+
+- A launch or a start over that's 2 seconds old outlasts a killed browser. Coming back never repeats a flight, charges for one twice, or brings back flights that were started over.
+- What a kill took comes back a moment after the page opens, usually within a second. Until then the page shows the week as it was up to a minute before. It then goes to the day of the latest launch, unless the player has already clicked or typed.
+- These limits remain:
+  - A launch or a start over that's made in that moment is dropped, in favor of what comes back.
+  - One that's under 2 seconds old may be lost, and so may the last minute's if the browser refuses IndexedDB, which holds the second copy. A power cut hasn't been tried.
+  - A kill can undo the last minute's changes to the sound switch.
+- A week that an earlier version saved is carried over at the first launch or start over, and its text is left where it was. From then on, neither version sees the other's flights.
 
 ## The rules, and what's proved
 
@@ -80,7 +91,7 @@ There are five days, each with its own wind and something different to find out.
 - The estimate is compared with a plain model that flies straight from the notebook's winds, for generated days and for flights on both sides of each line.
 - That each day can be finished with three stars.
 - The advice. Tests follow every piece that's given on 3,240 launches across the week, and on generated ones, and check that it does what it says, and that what the report says of the lift-off, the parachute and the fence is true. Advice to tilt, or to pump a dud, may take several notches. The warning that a height is out of reach is compared with the best launches for each number of strokes.
-- Saving, reloading, two tabs, and interrupting a flight. A finished week, as the first version saved it, is opened and still has its stars, and the readings that its launches earn today. A saved day that now lacks a height is flown on. Recorded results for other launches notice a change to the physics or the weather.
+- Saving, reloading, two tabs, and interrupting a flight. A real Chromium is killed 2 seconds after a launch and after a start over, and drawn weeks are checked to depend on no storage that a kill can undo. A finished week, as the first version saved it, is opened and still has its stars, and the readings that its launches earn today. A saved day that now lacks a height is flown on. Recorded results for other launches notice a change to the physics or the weather.
 - What the page shows. Tests read back its figures, and sample pixels of the field, the close-up, the graphs and the picture of the air. They also check that the keyboard reaches the moments that pointing at a graph shows. Generated flights, and the highest and farthest, are checked to be all in the field's picture once they've landed, at sizes from a phone's to a large screen's. The close-up is checked to be clear of the field at nine widths, and each day's temperatures to be clear of its winds at four. Each day's briefing is checked to need no scrolling at nine widths, in one font. The wind's arrows are measured, and the estimate's mark is looked for in the picture and at both edges. The scenery was only looked at.
 - Which noises a flight makes, and when. Nobody has listened to them.
 
@@ -104,9 +115,9 @@ As saved text is read, it's checked to keep within the sliders' limits, and not 
 - Sliders that were moved but not launched aren't remembered. Coming back to a day puts them at its latest launch.
 - Starting a day over gives back its allowance and clears its readings. Its best stars stay, and starting over in mid-air keeps the stars that the flight would have earned.
 - The browser saves the launches, how many of each day's are liable for fetching, and each day's best score. There's one set of physics, and saved launches are flown again by it on each visit, so they may gain or lose readings when it changes. A saved best score stays, unless those launches now complete the day in fewer strokes, and then any after that are left out. A day that now lacks a height can be flown on with the strokes that it has left.
-- A version of the page from before fetching had a cost drops those counts if it saves, and the flights so far are then free.
+- A version of the page from before fetching had a cost drops those counts if it saves a week that hasn't been carried over yet, and the flights so far are then free.
 - A saved score is taken on trust, so editing the browser's storage can give any stars.
-- Saved text that can't be read costs the whole week, and the page says so. The old text is kept under "diary.unread", but the page can't bring it back.
+- Saved text that can't be read costs the whole week, and the page says so. The text is kept, under "diary.unread" or where an earlier version left it, but the page can't bring it back.
 - Two tabs need only usually agree. If both launch within a few milliseconds, one launch may be lost.
 
 ## The code

@@ -4,6 +4,13 @@ import time
 
 from chromium import becomes, new_browser
 
+LAUNCH_AT_ONCE = """
+new MutationObserver((_, observer) => {
+  const button = document.querySelector('.launch')
+  if (button) { observer.disconnect(); button.click() }
+}).observe(document, { subtree: true, childList: true })
+"""
+
 
 def on_show(browser):
     return {
@@ -61,9 +68,27 @@ def a_flight_in_the_air_comes_back_once_and_then_its_start_over(browser):
     expect_for_good(browser, day="Wednesday", flights=[], strokes="150 of 150 strokes left", stars=0)
 
 
+# The page opens on the old week, and Launch is pressed before the start over has come back.
+def a_hasty_launch_brings_back_no_flight_that_was_started_over(browser):
+    flight = '{"water":800,"strokes":20,"tilt":0,"timer":32}'
+    browser.run(f"""localStorage.diary = '{{"entries":{{"monday":{{"launches":[{flight}]}}}}}}'""")
+    let_first_save_settle()
+    browser.visit()
+    start_over(browser)
+    time.sleep(2)
+    browser.kill()
+    browser.start()
+    browser.send("Page.addScriptToEvaluateOnNewDocument", source=LAUNCH_AT_ONCE)
+    browser.visit()
+
+    # That launch is dropped, unless the start over had already come back.
+    becomes(True, lambda: on_show(browser)["strokes"].split()[0] in ["100", "88"])
+
+
 for test in [
     a_finished_day_comes_back,
     a_flight_in_the_air_comes_back_once_and_then_its_start_over,
+    a_hasty_launch_brings_back_no_flight_that_was_started_over,
 ]:
     with new_browser() as browser:
         browser.visit()

@@ -28,9 +28,9 @@ test "a launch can't take more strokes than are left" {
   expect allowance(tab) == "20 of 100 strokes left"
   set_up(tab, 0, 21, 0, 30)
   expect tab.is_disabled("Only 20 strokes left")
-  saved = tab.stored(:local, "diary")
+  saved = tab.stored(:unsent, "diary")
   tab.press_in(slider("Water"), "enter")
-  expect allowance(tab) == "20 of 100 strokes left" and tab.stored(:local, "diary") == saved
+  expect allowance(tab) == "20 of 100 strokes left" and tab.stored(:unsent, "diary") == saved
   fly(tab, 0, 20, 0, 30)
   expect allowance(tab) == "0 of 100 strokes left" and tab.is_disabled("No strokes left")
 }

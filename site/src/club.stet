@@ -16,8 +16,23 @@ const first_setup = Setup { water: 400, strokes: 12, tilt: 0, timer: 20 }
 // A hidden tab gets no frames, so a longer gap than this counts as this long.
 const longest_frame_ms = 250.0
 
-live saved = storage.slot("diary", Diary(), on.outside_change: show_latest())
-pub live is_diary_unreadable = @saved.is_unreadable
+// Earlier versions saved the week in :local, which a killed browser can undo. That's only read, and
+// stands in until the first save. After that it's stale, even if the later text can't be read.
+live old_week = storage.slot("diary", Diary(), on.outside_change: show_latest())
+var opened_on_old_week = Storage.get(:unsent, "diary") is none
+
+live saved = storage.slot(
+  "diary",
+  if @opened_on_old_week { @old_week.value } else { Diary() },
+  area: :unsent,
+  on.outside_change: take_outside_change(),
+)
+
+pub live is_diary_unreadable =
+  @saved.is_unreadable or (@saved.found is none and @old_week.is_unreadable)
+
+// Nothing has happened yet that could change the diary, apart from its coming back after a kill.
+var is_just_opened = true
 
 pub var day = @saved.value.latest_day
 pub var next = latest_setup(@saved.value.latest_day)
@@ -155,6 +170,24 @@ pub fn end_show() {
 fn show_latest() {
   end_show()
   @picked = none
+}
+
+task notice_first_event {
+  await Window.wait_for(["click", "input", "keydown", "storage", "visibilitychange"])
+  @is_just_opened = false
+}
+
+// What a kill took comes back a moment after the page opens, which then goes to the latest launch
+// as it would have at first. Another tab's save moves nothing, so this waits to hear of one.
+action take_outside_change() {
+  restart if running
+
+  show_latest()
+  await sleep(1ms)
+  if @is_just_opened {
+    @day = @saved.value.latest_day
+    @next = latest_setup(@day)
+  }
 }
 
 task blow {

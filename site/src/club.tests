@@ -1,7 +1,8 @@
 // What players have already saved. Their launches are flown again on each visit, so if a change
 // makes one of these tests fail, it takes readings away from people who had earned them.
 import json
-import test_tabs { BrowserTab, TabStorageArea, css, open_blank_tab, role }
+import random
+import test_tabs { BrowserTab, TabStorageArea, css, open_blank_tab, open_tab, role, wait }
 import ./helpers { allowance, fly, notebook, open_day, stars }
 import ./rules/survey { Survey }
 import ./rules/flight
@@ -65,7 +66,7 @@ test "a saved day that now lacks a height keeps its best score, and can be flown
 
   for it in diary.solution(:tuesday) { fly(tab, it.water, it.strokes, it.tilt, it.timer) }
   expect tab.has_text(css(".score"), "took 72 strokes") and stars(tab) == [0, 3, 0, 0, 0]
-  expect json.decode<Diary>(tab.stored(:local, "diary") else "").entry(:tuesday).best == 35
+  expect json.decode<Diary>(tab.stored(:unsent, "diary") else "").entry(:tuesday).best == 35
 }
 
 test "starting one day over and launching again leaves the rest of a saved week alone"
@@ -78,7 +79,7 @@ test "starting one day over and launching again leaves the rest of a saved week 
   var expected = json.decode<Diary>(saved_week)
   expected.start_over(:thursday)
   expect expected.launch(:thursday, Setup { water: 0, strokes: 7, tilt: 0, timer: 30 })
-  expect tab.stored(:local, "diary") == json.encode(expected)
+  expect tab.stored(:unsent, "diary") == json.encode(expected)
   expect stars(tab) == [2, 3, 3, 1, 3]
 }
 
@@ -133,7 +134,7 @@ test "a player whose saved week can't be read is told so, and its text is kept" 
   tab.visit("/")
   expect stars(tab) == [0, 0, 0, 0, 0] and tab.count(role(:alert), showing: "couldn't be read") == 1
   fly(tab, 400, 12, 0, 20)
-  expect tab.stored(:local, "diary.unread") == damaged
+  expect tab.stored(:local, "diary") == damaged
   expect tab.count(role(:alert), showing: "couldn't be read") == 0
 }
 
@@ -179,35 +180,98 @@ test "a stray flight from before fetching had a cost stays free, and the same on
   expect allowance(tab) == "113 of 150 strokes left" and strokes_in_logbook(tab) == ["27 + 10"]
 }
 
-type Play = launch(Setup) | start_over
-type Plays = List<(Day, Play)> where 1 <= it.size <= 4
-
-// Makes the play on the page, and in the diary that the page should then have.
-fn make_play(tab: BrowserTab, edit expected: Diary, day: Day, choice: Play) {
-  open_day(tab, day.label)
-  before = expected.survey(day)
-  match choice {
-    :launch(it) => if expected.launch(day, it) { fly(tab, it.water, it.strokes, it.tilt, it.timer) }
-    :start_over => if not before.attempts.is_empty() {
-      tab.click(if before.is_complete() { "Fly {day.label} again" } else { "Start over" })
-      tab.click(css("dialog .danger"))
-      expected.start_over(day)
+test "a week that was saved with a fetching opens as it was, and can be added to and started over"
+    with test_tabs {
+  set_time_limit(2m)
+  launches = `{"water":500,"strokes":12,"tilt":30,"timer":30},{"water":800,"strokes":20,"tilt":0,"timer":32},{"water":600,"strokes":13,"tilt":0,"timer":25}`
+  monday = `{"launches":[` + launches + `],"best":55,"liable":3}`
+  tab = open_blank_tab()
+  tab.store(:local, "diary", `{"entries":{"monday":` + monday + `},"latest_day":"monday"}`)
+  tab.visit("/")
+  for is_added_to in [false, true] {
+    if is_added_to {
+      open_day(tab, "Wednesday")
+      fly(tab, 1000, 27, 0, 40)
+      tab.reload()
+      expect allowance(tab) == "113 of 150 strokes left"
+      open_day(tab, "Monday")
     }
+
+    expect strokes_in_logbook(tab) == ["12 + 10", "20", "13"] and stars(tab) == [2, 0, 0, 0, 0]
+    expect tab.has_text(css(".score"), "Monday took 55 strokes.")
   }
+
+  tab.click("Fly Monday again")
+  tab.click(css("dialog .danger"))
+  tab.reload()
+  open_day(tab, "Monday")
+  expect tab.count(css(".logbook tbody button")) == 0 and stars(tab) == [2, 0, 0, 0, 0]
+  expect allowance(tab) == "100 of 100 strokes left"
+}
+
+test "an old week doesn't come back in place of a later one that can't be read" with test_tabs {
+  tab = open_saved_week()
+  tab.store(:unsent, "diary", "damaged")
+  tab.reload()
+  expect stars(tab) == [0, 0, 0, 0, 0] and tab.count(role(:alert), showing: "couldn't be read") == 1
+  fly(tab, 400, 12, 0, 20)
+  expect stars(tab) == [0, 0, 0, 0, 0] and tab.stored(:unsent, "diary.unread") == "damaged"
+}
+
+test "an old week is kept as an older tab last saved it, even if the first save here fails"
+    with test_tabs {
+  tab = open_blank_tab()
+  tab.visit("/")
+  tab.store(:local, "diary", diary.old_text(:tuesday, diary.solution(:tuesday)))
+  tab.set_storage_full(true)
+  fly(tab, 0, 5, 0, 30)
+  expect stars(tab) == [0, 3, 0, 0, 0]
+  tab.set_storage_full(false)
+  fly(tab, 0, 7, 0, 30)
+  tab.reload()
+  expect stars(tab) == [0, 3, 0, 0, 0] and allowance(tab) == "88 of 100 strokes left"
+}
+
+test "another tab's launch doesn't take a page that has just opened to its day" with test_tabs {
+  (first, second) = (open_tab("/"), open_tab("/"))
+  open_day(first, "Tuesday")
+  for it in diary.solution(:tuesday) { fly(first, it.water, it.strokes, it.tilt, it.timer) }
+  wait(100ms)
+  expect stars(second) == [0, 3, 0, 0, 0] and second.is_visible("Monday's logbook")
+}
+
+// Launches or starts over on the page, and in the diary that the page should then have.
+fn play_at_random(tab: BrowserTab, edit expected: Diary, edit rng: random.Rng) {
+  today = Day.all[rng.below(Day.all.size)]
+  open_day(tab, today.label)
+  before = expected.survey(today)
+  if not before.attempts.is_empty() and rng.below(2) == 0 {
+    tab.click(if before.is_complete() { "Fly {today.label} again" } else { "Start over" })
+    tab.click(css("dialog .danger"))
+    return expected.start_over(today)
+  }
+
+  it = Setup {
+    water: rng.below(33) * 50,
+    strokes: rng.below(40) + 1,
+    tilt: rng.below(71) - 35,
+    timer: rng.below(61) + 10,
+  }
+
+  if expected.launch(today, it) { fly(tab, it.water, it.strokes, it.tilt, it.timer) }
 }
 
 // A kill can put every area but :unsent back as it was. test/killed_browser.py makes real ones.
-test "whatever is played, in a new week or an old one, is all there after a kill" (
-  plays: Plays,
-  is_old_week: Bool,
-) with test_tabs {
-  set_time_limit(3m)
+test "whatever is played, in a new week or an old one, is all there after a kill" with test_tabs {
+  set_time_limit(2m)
+  is_old_week = each(false, true)
+  var rng = random.new(each(1, 2))
   old_text: Text? = if is_old_week { saved_week.utf8_lossy() } else { none }
   tab = open_blank_tab()
   tab.store(:local, "diary", old_text)
   tab.visit("/")
   var expected = if is_old_week { json.decode<Diary>(saved_week) } else { Diary() }
-  for (day, choice) in plays { make_play(tab, edit expected, day, choice) }
+  for _ in 0..8 { play_at_random(tab, edit expected, edit rng) }
 
   for area in [TabStorageArea.local, :session, :device, :tab] {
     for key in tab.stored_keys(area) { tab.store(area, key, none, is_heard: false) }

@@ -12,7 +12,7 @@ test "the estimate follows the sliders and the readings, and costs nothing" {
   open_day(tab, "Tuesday")
   set_up(tab, 400, 12, 0, 20)
   expect estimated(tab) == ["Should land 8 m right", unread_10]
-  expect allowance(tab) == "130 of 130 strokes left" and tab.stored(:local, "diary") is none
+  expect allowance(tab) == "130 of 130 strokes left" and tab.stored(:unsent, "diary") is none
 
   fly(tab, 600, 13, 0, 25)
   set_up(tab, 400, 12, 0, 20)

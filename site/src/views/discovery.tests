@@ -79,5 +79,5 @@ test "fetching counts toward the day's strokes, its stars and its best score" {
     tab.reload()
   }
 
-  expect json.decode<diary.Diary>(tab.stored(:local, "diary") else "").entry(:monday).best == 55
+  expect json.decode<diary.Diary>(tab.stored(:unsent, "diary") else "").entry(:monday).best == 55
 }
