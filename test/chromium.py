@@ -61,7 +61,10 @@ class Browser:
         target = self.call("Target.createTarget", None, url="about:blank")["targetId"]
         self.tab = self.call("Target.attachToTarget", None, targetId=target, flatten=True)["sessionId"]
         self.send("Page.enable")
-        self.resize(1280, 800)
+        self.send(
+            "Emulation.setDeviceMetricsOverride",
+            width=1280, height=800, deviceScaleFactor=2, mobile=False,
+        )
 
     def kill(self):
         os.killpg(self.process.pid, signal.SIGKILL)
@@ -93,12 +96,6 @@ class Browser:
         assert "exceptionDetails" not in reply, (script, reply)
         return reply["result"].get("value")
 
-    def resize(self, width, height):
-        self.send(
-            "Emulation.setDeviceMetricsOverride",
-            width=width, height=height, deviceScaleFactor=1, mobile=False,
-        )
-
     def visit(self):
         self.run("window.isEarlierPage = true")
         self.send("Page.navigate", url=site_address())
@@ -106,6 +103,36 @@ class Browser:
 
     def texts(self, selector):
         return self.run(f"[...document.querySelectorAll({selector!r})].map(it => it.textContent)")
+
+    def set_theme(self, scheme, forced_colors):
+        features = {
+            "prefers-color-scheme": scheme,
+            "forced-colors": forced_colors,
+            "prefers-reduced-motion": "reduce",  # Nothing is caught halfway through appearing.
+        }
+        self.send(
+            "Emulation.setEmulatedMedia",
+            features=[{"name": name, "value": value} for name, value in features.items()],
+        )
+
+    def pictures(self, selector):
+        """Each match as it is on the screen, as rows of how light each pixel is, from 0 to 255."""
+        self.run("Promise.allSettled(document.getAnimations().map(it => it.finished)).then(() => 0)")
+        png = self.send("Page.captureScreenshot")["data"]
+        return self.run(f"""(async () => {{
+          const bytes = Uint8Array.from(atob("{png}"), it => it.charCodeAt(0))
+          const screen = await createImageBitmap(new Blob([bytes]))
+          const pen = new OffscreenCanvas(screen.width, screen.height).getContext("2d")
+          pen.filter = "grayscale(1)"
+          pen.drawImage(screen, 0, 0)
+          return [...document.querySelectorAll({selector!r})].map(element => {{
+            const box = element.getBoundingClientRect()
+            const sides = [box.x, box.y, box.width, box.height].map(it => it * devicePixelRatio)
+            const {{ data, width, height }} = pen.getImageData(...sides.map(Math.round))
+            const row = y => Array.from({{ length: width }}, (_, x) => data[(y * width + x) * 4])
+            return Array.from({{ length: height }}, (_, y) => row(y))
+          }})
+        }})()""")
 
     def click(self, words, selector="button"):
         becomes(True, lambda: any(text.startswith(words) for text in self.texts(selector)))
