@@ -2,7 +2,7 @@
 """The stars and the allowance's bar can be read from the screen without their colors."""
 from chromium import becomes, new_browser
 
-FORCED = [("dark", "active"), ("light", "active")]
+THEMES = [(scheme, forced) for forced in ["none", "active"] for scheme in ["light", "dark"]]
 
 # A difference in lightness that's smaller than this is taken to be invisible.
 FAINT = 40
@@ -51,8 +51,33 @@ def a_two_star_monday(browser):
         becomes(["★★☆"] + ["☆☆☆"] * 4, lambda: stars_seen(browser, "[role=tab]"))
 
 
-for theme in FORCED:
-    with new_browser() as browser:
-        browser.set_theme(*theme)
-        browser.visit()
-        a_two_star_monday(browser)
+# Monday takes 33 strokes, after any that are wasted. Its best only gets better.
+def every_count_of_stars(browser):
+    for wasted, stars in [(40, "★☆☆"), (13, "★★☆"), (0, "★★★")]:
+        if wasted:
+            browser.fly(0, wasted, 0, 30)
+        browser.fly(800, 20, 0, 32)
+        browser.fly(600, 13, 0, 25)
+        becomes([stars], lambda: stars_seen(browser, ".discovery"))
+        for day in ["Friday", "Monday"]:
+            browser.click(day)
+            becomes([stars] + ["☆☆☆"] * 4, lambda: stars_seen(browser, "[role=tab]"))
+        browser.click("Fly Monday again")
+        browser.click("Start over", "dialog button")
+
+
+def a_bar_that_runs_down(browser):
+    left = 100
+    for strokes in [5, 40, 25]:
+        browser.fly(0, strokes, 0, 30)
+        left -= strokes
+        expect_bar(browser, left, cost=strokes)
+
+
+for theme in THEMES:
+    for test in [every_count_of_stars, a_bar_that_runs_down, a_two_star_monday]:
+        print(*theme, test.__name__)
+        with new_browser() as browser:
+            browser.set_theme(*theme)
+            browser.visit()
+            test(browser)
