@@ -10,7 +10,7 @@ A science club wants to know the temperature of the air above its field, and all
 
 ## How to play
 
-Choose the water, the pump strokes, the tilt and the parachute's timer, and press Launch. When the parachute opens, a logger runs for 4 seconds and reads each dashed line that the rocket passes. Land inside the fence, and those readings fill in the picture of the air. Land over it, and fetching the rocket costs 10 strokes. Read every line before the day's strokes run out. Fewer strokes earn more stars.
+Choose the water, the pump strokes, the tilt and the parachute's timer, and press Launch. When the parachute opens, a logger runs for 4 seconds and reads each dashed line that the rocket passes. Land inside the fence, and those readings fill in the picture of the air. Land over it, and fetching the rocket costs 10 strokes. Read every line before the day's strokes run out. Fewer strokes earn more stars, which are solid once they're earned and hollow until then.
 
 There are five days, each with its own wind and something different to find out. Once a flight has landed, the field shows its whole path. Point at a graph, or Tab to it and use the arrow keys, to see that moment of the flight. Watch any flight again from the logbook.
 
@@ -93,6 +93,7 @@ There are five days, each with its own wind and something different to find out.
 - The advice. Tests follow every piece that's given on 3,240 launches across the week, and on generated ones, and check that it does what it says, and that what the report says of the lift-off, the parachute and the fence is true. Advice to tilt, or to pump a dud, may take several notches. The warning that a height is out of reach is compared with the best launches for each number of strokes.
 - Saving, reloading, two tabs, and interrupting a flight. A real Chromium is killed 2 seconds after a launch and after a start over, and drawn weeks are checked to depend on no storage that a kill can undo. A finished week, as the first version saved it, is opened and still has its stars, and the readings that its launches earn today. A saved day that now lacks a height is flown on. Recorded results for other launches notice a change to the physics or the weather.
 - What the page shows. Tests read back its figures, and sample pixels of the field, the close-up, the graphs and the picture of the air. They also check that the keyboard reaches the moments that pointing at a graph shows. Generated flights, and the highest and farthest, are checked to be all in the field's picture once they've landed, at sizes from a phone's to a large screen's. The close-up is checked to be clear of the field at nine widths, and each day's temperatures to be clear of its winds at four. Each day's briefing is checked to need no scrolling at nine widths, in one font. The wind's arrows are measured, and the estimate's mark is looked for in the picture and at both edges. The scenery was only looked at.
+- That the stars a player sees are the ones that were earned. They and the allowance's bar are read from Chromium's picture of the screen without their colors, in light and dark, with forced colors on and off.
 - Which noises a flight makes, and when. Nobody has listened to them.
 
 As saved text is read, it's checked to keep within the sliders' limits, and not to count more chargeable launches than a day has.

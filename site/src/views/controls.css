@@ -27,6 +27,13 @@ small { display: block; font-size: 13px; line-height: 1.3; color: var(--muted-fo
 .spare { background: var(--primary) }
 .cost { background: repeating-linear-gradient(120deg, #e5532e 0 4px, #ffb59c 4px 7px) }
 
+/* A contrast theme would clear these backgrounds, so they're drawn in its own colors. */
+@media (forced-colors: active) {
+  .bar { forced-color-adjust: none; background: Canvas; outline: 1px solid CanvasText }
+  .spare { background: CanvasText }
+  .cost { background: repeating-linear-gradient(120deg, Canvas 0 3px, CanvasText 3px 6px) }
+}
+
 .launch { width: 100%; min-height: 48px; font-size: 1.15rem; font-weight: 700 }
 .launch.primary:not([aria-disabled="true"]) { background: #d9431f; border-color: #d9431f; box-shadow: 0 3px 0 #9e2d12 }
 .launch.primary:not([aria-disabled="true"]):hover { background: #c73a18 }

@@ -15,8 +15,13 @@
   .primary { min-height: 44px; font-size: 1.1rem; font-weight: 700 }
 }
 
-.stars { color: #d3d0c4; line-height: 1; white-space: nowrap }
+.stars { color: #7d7a6e; line-height: 1; white-space: nowrap }
 .earned { color: #f0a000 }
+
+/* The selected tab keeps its own colors, so its stars have to take those. */
+@media (forced-colors: active) {
+  .stars, .earned { color: inherit }
+}
 
 @media (prefers-reduced-motion: no-preference) {
   .discovery .earned { display: inline-block; animation: pop 0.5s backwards }

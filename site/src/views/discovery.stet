@@ -33,8 +33,11 @@ pub view Discovery() {
   </div>
 }
 
+// A star's shape says whether it was earned, since a contrast theme takes its color away.
 pub view Stars(count: Int) {
   <span class="stars" role="img" aria-label="{count} of 3 stars">
-    for i in 0..3 { <span class.earned={i < count}>"★"</span> }
+    for i in 0..3 {
+      if i < count { <span class="earned">"★"</span> } else { <span>"☆"</span> }
+    }
   </span>
 }
