@@ -1,4 +1,4 @@
-import test_tabs { BrowserTab, css }
+import test_tabs { BrowserTab, css, open_blank_tab }
 
 pub fn slider(name: Str) -> Text { css("input[aria-label='{name}']") }
 
@@ -35,4 +35,15 @@ pub fn open_day(tab: BrowserTab, day: Str) { tab.click(css("[role=tab]", showing
 // The stars on each day's tab.
 pub fn stars(tab: BrowserTab) -> List<Int> {
   List.filled_by(5, i => tab.count(css("[role=tab]:nth-child({i + 1}) .earned")))
+}
+
+// Where touch is the main pointer, the text and the controls are larger.
+pub type Pointer = mouse | touch
+
+pub fn open_with(pointer: Pointer, width: Int = 1280, height: Int = 800) -> BrowserTab {
+  tab = open_blank_tab()
+  if pointer == :touch { tab.add_touch_screen() }
+  tab.resize(width, height)
+  tab.visit("/")
+  tab
 }

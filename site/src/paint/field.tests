@@ -1,5 +1,5 @@
-import test_tabs { BrowserTab, css, open_tab, wait }
-import ../helpers { fly, is_painted, open_day, set_up }
+import test_tabs { BrowserTab, becomes_true, css, open_tab, wait }
+import ../helpers { fly, is_painted, open_day, open_with, set_up }
 import ../rules/diary
 import ../rules/flight
 import ../rules/setup { Setup }
@@ -263,6 +263,43 @@ test "an estimate that's out of the picture is pointed to from the edge, and the
       == [tilt < 0, tilt > 0]
     for x in [-25.0, 25.0] {
       expect tab.color_at(css(".field canvas"), usual.x(x), usual.ground_y + 40.0).b > 140
+    }
+  }
+}
+
+fn is_in_window(tab: BrowserTab, target: Str, width: Int, height: Int) -> Bool {
+  box = tab.bounding_box(target)
+  (right, bottom) = (box.x + box.width, box.y + box.height)
+  box.x >= 0.0 and box.y >= 0.0 and right <= F64(width) and bottom <= F64(height)
+}
+
+test "a phone on its side shows all of a high flight, when it's launched and when it's watched"
+    with test_tabs {
+  set_time_limit(2m)
+  (width, height) = each((844, 390), (932, 430), (568, 320), (1024, 600))
+  tab = open_with(:touch, width, height)
+  tab.set_frame_rate(4)
+  open_day(tab, "Friday")
+  set_up(tab, 1100, 36, -8, 48)
+  after = landed(Setup { water: 1100, strokes: 36, tilt: -8, timer: 48 }, :friday)
+  attempt = after.notebook.attempts[0]
+  expect attempt.taken.map(it => it.height).sorted() == [60, 70, 80]
+
+  canvas = css(".field canvas")
+  for button in ["Launch", "Watch flight 1"] {
+    tab.tap(button)
+    expect becomes_true(20s, () => tab.is_visible("Logged so far: 60, 70 and 80 m"))
+    expect [canvas, "Skip to the landing"].all(it => is_in_window(tab, it, width, height))
+    expect becomes_true(20s, () => not tab.is_visible("Skip to the landing"))
+    wait(1s)
+    expect is_in_window(tab, canvas, width, height)
+
+    box = tab.bounding_box(canvas)
+    check_picture(attempt.flight.setup, :friday, box.width, box.height)
+    camera = after.camera(box.width, box.height)
+    for reading in attempt.taken {
+      x = camera.x(attempt.flight.at(reading.ms).body.position.x)
+      expect is_painted(tab, ".field canvas", x, camera.y(F64(reading.height)), 0xfff3c4)
     }
   }
 }
