@@ -1,5 +1,5 @@
 import test_tabs { BrowserTab, becomes_true, css, open_tab, wait }
-import ../helpers { fly, is_painted, open_day, open_with, set_up }
+import ../helpers { Pointer, fly, is_painted, open_day, open_with, set_up }
 import ../rules/diary
 import ../rules/flight
 import ../rules/setup { Setup }
@@ -300,6 +300,32 @@ test "a phone on its side shows all of a high flight, when it's launched and whe
     for reading in attempt.taken {
       x = camera.x(attempt.flight.at(reading.ms).body.position.x)
       expect is_painted(tab, ".field canvas", x, camera.y(F64(reading.height)), 0xfff3c4)
+    }
+  }
+}
+
+// The widths are on both sides of each change of layout.
+test "a flight brings the whole field into any window from 320 pixels high, and it stays there"
+    with test_tabs {
+  set_time_limit(3m)
+  height = each(320, 400, 630)
+  tab = open_with(each(Pointer.all))
+  open_day(tab, "Friday")
+  set_up(tab, 0, 1, 0, 30)
+  for width in [320, 700, 701, 1120, 1121, 1280] {
+    tab.resize(width, height)
+    for button in ["Launch", "Watch flight 1"] {
+      tab.click(button)
+      wait(100ms)
+      hidden = [css(".field canvas"), "Skip to the landing"].filter(
+        it => not is_in_window(tab, it, width, height)
+      )
+      expect (width, button, hidden) == (width, button, [])
+      tab.click("Skip to the landing")
+      expect is_in_window(tab, css(".field canvas"), width, height)
+
+      // The camera is tested down to this height.
+      expect tab.bounding_box(css(".field canvas")).height >= 300.0
     }
   }
 }
