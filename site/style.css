@@ -8,6 +8,9 @@
   --radius: 10px;
   --ink: #1f3148;
   --paper: #f6f1e4;
+
+  /* A flight scrolls the field into view, so it has to fit the window. */
+  --tallest-field: max(100svh - 16px, 300px);
 }
 
 body, .page { background: var(--paper); color: var(--ink) }
@@ -49,7 +52,7 @@ canvas { display: block; width: 100%; height: 100%; min-height: 0 }
 
 .controls { grid-area: controls; overflow-y: auto; outline: none }
 
-.field { grid-area: field; position: relative; outline: none }
+.field { grid-area: field; position: relative; max-height: var(--tallest-field); scroll-margin: 8px; outline: none }
 .skip { position: absolute; top: 10px; right: 10px; background: #fff }
 
 .close-up {
@@ -106,6 +109,20 @@ canvas { display: block; width: 100%; height: 100%; min-height: 0 }
       "air      height" 200px
       / 300px minmax(0, 1fr);
     height: auto;
+  }
+}
+
+/* In a short window, such as a phone's on its side, the report takes what the field gives up. */
+@media (max-width: 1120px) and (max-height: 640px) {
+  .board {
+    grid-template:
+      "close-up field" 170px
+      "controls field" calc(var(--tallest-field) - 182px)
+      "controls debrief" calc(628px - var(--tallest-field))
+      "air      debrief" auto
+      "air      thrust" 180px
+      "air      height" 200px
+      / 300px minmax(0, 1fr);
   }
 }
 
