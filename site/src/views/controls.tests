@@ -1,5 +1,5 @@
 import test_tabs { BrowserTab, becomes_true, css, open_tab, wait }
-import ../helpers { allowance, estimated, fly, open_day, set_up, slider }
+import ../helpers { Pointer, allowance, estimated, fly, open_day, open_with, set_up, slider }
 import ../rules/weather
 
 with test_tabs
@@ -146,4 +146,34 @@ test "each flight is fetched once, and starting over gives the strokes back" {
   tab.click("Start over")
   tab.click(css("dialog .danger"))
   expect allowance(tab) == "150 of 150 strokes left"
+}
+
+// Where each match is in the panel, to the nearest pixel.
+fn places(tab: BrowserTab, parts: Str) -> List<List<F64>> {
+  panel = tab.bounding_box(css(".controls"))
+  tab.bounding_boxes(css(parts))
+    .map(it => [it.x - panel.x, it.y - panel.y, it.width, it.height].map(side => side.round()))
+}
+
+// Launches what's on the sliders, and then watches it again.
+fn expect_still_controls(tab: BrowserTab, flight: Int) {
+  parts = ".slider input, .launch"
+  before = places(tab, parts)
+  var start_over: List<List<F64>>? = none
+  for button in ["Launch", "Skip to the landing", "Watch flight {flight}", "Skip to the landing"] {
+    tab.click(button)
+    wait(100ms)
+    start_over = start_over else places(tab, ".allowance button")
+    expect (button, places(tab, parts)) == (button, before)
+    expect (button, some(places(tab, ".allowance button"))) == (button, start_over)
+  }
+}
+
+test "the controls stay still through Monday's first flight" {
+  set_time_limit(2m)
+  (pointer, width, height) =
+    each((Pointer.mouse, 1366, 768), (:touch, 1024, 768), (:touch, 390, 750))
+  tab = open_with(pointer, width, height)
+  set_up(tab, 800, 20, 0, 32)
+  expect_still_controls(tab, flight: 1)
 }
