@@ -177,3 +177,23 @@ test "the controls stay still through Monday's first flight" {
   set_up(tab, 800, 20, 0, 32)
   expect_still_controls(tab, flight: 1)
 }
+
+// Between them, these have the longest estimate and the shortest, take a digit off the count as
+// they land, and leave Launch with each of its refusals.
+test "no control moves, whatever is flown, on a screen of any width" {
+  set_time_limit(3m)
+  pointer = each(Pointer.all)
+  width = each(320, 375, 410, 700, 701, 1280)
+  tab = open_with(pointer, width, 720)
+  open_day(tab, "Tuesday")
+  at_first = places(tab, ".slider input, .launch")
+  for i, (water, strokes) in [(1100, 29), (1100, 40), (0, 35), (0, 6)] {
+    set_up(tab, water, strokes, 20, 40)
+    expect places(tab, ".slider input, .launch") == at_first
+    expect_still_controls(tab, flight: i + 1)
+    expect not tab.bounding_box(css(".allowance p")).overlaps(tab.bounding_box("Start over"))
+    expect not tab.overflows_horizontally(css(".controls"))
+  }
+
+  expect tab.is_disabled("No strokes left")
+}
