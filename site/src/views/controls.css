@@ -1,6 +1,6 @@
-form { display: flex; height: 100%; flex-direction: column; gap: 8px; padding: 14px 16px 16px }
+form { container-type: inline-size; display: flex; height: 100%; flex-direction: column; gap: 8px; padding: 14px 16px 16px }
 
-.sliders { display: grid; flex: 1; gap: 8px 16px; align-content: space-around }
+.sliders { display: grid; grid-template-columns: minmax(0, 1fr); flex: 1; gap: 8px 16px; align-content: space-around }
 
 .slider {
   gap: 2px;
@@ -10,15 +10,16 @@ form { display: flex; height: 100%; flex-direction: column; gap: 8px; padding: 1
   input { width: 100%; margin: 0 }
 }
 
-/* It keeps room for its longest words, so that no slider moves while it's being dragged. */
-.estimate { min-height: 3lh; align-content: center; line-height: 1.3 }
+/* It keeps room for its longest words, so that no slider moves while it's being dragged. The look
+   would take it out of the layout while it's empty, as it is during a flight. */
+.estimate { position: static; min-height: 3lh; align-content: center; line-height: 1.3 }
 .estimate p { margin: 0; font-weight: 600; color: var(--primary-text) }
 .estimate .outside { color: #b84300 }
 small { display: block; font-size: 13px; line-height: 1.3; color: var(--muted-foreground) }
 
-.allowance { display: grid; grid-template-columns: 1fr auto; align-items: baseline; gap: 4px }
+.allowance { display: grid; grid-template-columns: minmax(0, 1fr) auto; align-items: baseline; gap: 4px }
 .allowance p { margin: 0; white-space: nowrap }
-.allowance .link { font-size: 0.9rem }
+.allowance .link { font-size: 0.9rem; white-space: nowrap }
 .allowance small { grid-column: 1 / -1 }
 .allowance b { font-size: 1.3rem }
 
@@ -51,6 +52,17 @@ small { display: block; font-size: 13px; line-height: 1.3; color: var(--muted-fo
   .allowance .link { margin-left: 10px }
 }
 
-@media (375px <= width <= 700px) {
+/* The text is larger by touch, so the count and Start over need some of the padding. */
+@media (pointer: coarse) {
+  form { padding-inline: 12px }
+}
+
+/* On the narrowest phones that's still too little, beside the close-up. */
+@media (max-width: 340px) {
+  .allowance p { font-size: 14px }
+}
+
+/* The longest estimate fits on one line here, whatever size the text is. */
+@container (width >= 23.5em) {
   .estimate { min-height: 2lh }
 }
