@@ -1,5 +1,5 @@
-import test_tabs { BrowserTab, becomes_true, css, open_tab, wait }
-import ./helpers { allowance, fly, open_day, set_up, slider }
+import test_tabs { BoundingBox, BrowserTab, becomes_true, css, open_tab, wait }
+import ./helpers { Pointer, allowance, fly, is_painted, open_day, open_with, set_up, slider }
 
 with test_tabs
 
@@ -142,6 +142,23 @@ test "the close-up covers none of the field or its controls, on a screen of any 
     expect not tab.overflows_horizontally(css(".controls"))
     expect (width, others.filter(other => overlap(tab, ".close-up", other))) == (width, [])
   }
+}
+
+test "the close-up's label is clear of the rocket's nose, on a small laptop and a tablet" {
+  (pointer, width, height) = each((Pointer.mouse, 1150, 700), (:touch, 1133, 744))
+  tab = open_with(pointer, width, height)
+  open_day(tab, "Friday")
+  wait(100ms)
+  expect tab.texts(css(".close-up p")) == ["400 mL at 1.5 bar"]
+
+  picture = tab.bounding_box(css(".close-up canvas"))
+  x = picture.width / 2.0 + picture.height / 16.2
+  tip = List
+      .filled_by(60, y => F64(y))
+      .first_where(y => is_painted(tab, ".close-up canvas", x, y, 0xe5432e))
+    else panic("the nose is in the picture")
+  nose = BoundingBox { x: picture.x + x, y: picture.y + tip, width: 1, height: 1 }
+  expect tip > 0.0 and not nose.overlaps(tab.bounding_box(css(".close-up p")))
 }
 
 test "the sound stays off once it's been turned off" {

@@ -1,5 +1,5 @@
 import test_tabs { BrowserTab, css, open_tab, wait }
-import ../helpers { fly, is_painted, notebook, open_day, set_up, winds_listed }
+import ../helpers { Pointer, fly, is_painted, notebook, open_day, open_with, set_up, winds_listed }
 
 with test_tabs
 
@@ -185,4 +185,33 @@ test "no wind is listed for a reading that was lost, or for a height between two
   fly(tab, 800, 20, 0, 32)
   expect winds_listed(tab)
     == [ground, "Wind at 30 m: 2.5 m/s to the left", "Wind at 40 m: 5.5 m/s to the left"]
+}
+
+// The widest stretch of a graph's times that has no gap of 5 pixels.
+fn widest_time(tab: BrowserTab, graph: Str) -> Int {
+  canvas = css("{graph} canvas")
+  box = tab.bounding_box(canvas)
+  var widest = 0, start = 0, last = 0
+  for x in 30..box.width.to_int_clamped() {
+    if [9.0, 11.0, 13.0].all(up => tab.color_at(canvas, F64(x), box.height - up).a < 60) {
+      continue
+    }
+
+    if x - last > 5 { start = x }
+    last = x
+    widest = max(widest, x + 1 - start)
+  }
+
+  widest
+}
+
+test "the empty thrust graph's times are apart, on a small laptop and a tablet" {
+  set_time_limit(2m)
+  (pointer, width, height) = each((Pointer.mouse, 1150, 700), (:touch, 1133, 744))
+  tab = open_with(pointer, width, height)
+  open_day(tab, "Friday")
+  wait(100ms)
+
+  // "0.5 s" is 33 pixels wide, and "0.1" is 21.
+  expect 15 <= widest_time(tab, ".thrust") <= 35
 }

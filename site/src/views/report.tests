@@ -1,5 +1,5 @@
 import test_tabs { BrowserTab, css, open_tab, wait }
-import ../helpers { allowance, fly, notebook, open_day, set_up }
+import ../helpers { allowance, fly, notebook, open_day, open_with, set_up }
 
 with test_tabs
 
@@ -165,4 +165,29 @@ test "each day's briefing ends with the cost of fetching, and needs no scrolling
       expect (day, width, spare >= 12.0) == (day, width, true)
     }
   }
+}
+
+test "on a tablet, each day's briefing is all in its panel, in text of the usual size" {
+  set_time_limit(2m)
+  tab = open_with(:touch)
+  for day in ["Monday", "Tuesday", "Wednesday", "Thursday", "Friday"] {
+    open_day(tab, day)
+    for (width, height) in [(1280, 800), (1180, 820), (1133, 744), (1366, 768)] {
+      tab.resize(width, height)
+      expect (day, width, is_briefing_whole(tab)) == (day, width, true)
+
+      // These are the 16 pixels that touch gives the text, at 1.4 to a line.
+      lines = tab.bounding_box(css(".report > :last-child")).height / 22.4
+      expect lines.is_near(lines.round(), 0.01)
+    }
+  }
+}
+
+// The panel scrolls once its text runs into the 12 pixels of padding.
+fn is_briefing_whole(tab: BrowserTab) -> Bool {
+  last = css(".report > :last-child")
+  (panel, text) = (tab.bounding_box(css(".report")), tab.bounding_box(last))
+  (panel.y + panel.height - text.y - text.height).round() >= 12.0
+    and tab.texts(last)[0]
+      .ends_with("them. Fetching a rocket from over the fence costs 10 strokes.")
 }
