@@ -161,6 +161,20 @@ test "the close-up's label is clear of the rocket's nose, on a small laptop and 
   expect tip > 0.0 and not nose.overlaps(tab.bounding_box(css(".close-up p")))
 }
 
+// A rocket that's tilted, or under its parachute, can reach any part of the picture.
+test "the close-up's label covers none of its picture, and is all in its panel" {
+  set_time_limit(2m)
+  tab = open_with(each(Pointer.all))
+  set_up(tab, 1600, 40, -35, 30)
+  for (width, height) in [(701, 320), (1120, 800), (1121, 600), (1280, 600), (1920, 1080)] {
+    tab.resize(width, height)
+    expect (width, overlap(tab, ".close-up p", ".close-up canvas")) == (width, false)
+    (panel, label) = (tab.bounding_box(css(".close-up")), tab.bounding_box(css(".close-up p")))
+    expect label.y + label.height <= panel.y + panel.height + 0.5
+    expect tab.bounding_box(css(".close-up canvas")).height > 130.0
+  }
+}
+
 test "the sound stays off once it's been turned off" {
   tab = open_tab("/")
   expect tab.attribute("Sound", "aria-pressed") == "true"

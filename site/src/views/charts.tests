@@ -215,3 +215,16 @@ test "the empty thrust graph's times are apart, on a small laptop and a tablet" 
   // "0.5 s" is 33 pixels wide, and "0.1" is 21.
   expect 15 <= widest_time(tab, ".thrust") <= 35
 }
+
+// The graphs are narrowest at 1121 pixels. Each launch gives the thrust's time a different step.
+test "no two of a graph's times run together, whatever was flown" {
+  set_time_limit(2m)
+  tab = open_with(each(Pointer.all), 1121, 700)
+  for (water, strokes) in [(0, 5), (600, 20), (1000, 20), (1200, 6)] {
+    fly(tab, water, strokes, 0, 40)
+    wait(100ms)
+    for graph in [".thrust", ".height"] {
+      expect (water, graph, 7 <= widest_time(tab, graph) <= 35) == (water, graph, true)
+    }
+  }
+}

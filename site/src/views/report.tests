@@ -1,5 +1,5 @@
 import test_tabs { BrowserTab, css, open_tab, wait }
-import ../helpers { allowance, fly, notebook, open_day, open_with, set_up }
+import ../helpers { Pointer, allowance, fly, notebook, open_day, open_with, set_up }
 
 with test_tabs
 
@@ -150,19 +150,14 @@ test "the report and the logbook give what fetching really took, when few stroke
 
 test "each day's briefing ends with the cost of fetching, and needs no scrolling at any width" {
   set_time_limit(2m)
-  tab = open_tab("/")
+  tab = open_with(each(Pointer.all))
   for day in ["Monday", "Tuesday", "Wednesday", "Thursday", "Friday"] {
     open_day(tab, day)
-    last = css(".report > :last-child")
-    expect tab.texts(last)[0]
-      .ends_with("them. Fetching a rocket from over the fence costs 10 strokes.")
     for width in [320, 390, 701, 1120, 1121, 1201, 1279, 1280, 1920] {
-      tab.resize(width, 650)
-      (panel, text) = (tab.bounding_box(css(".report")), tab.bounding_box(last))
-
-      // The panel scrolls once its text runs into the 12 pixels of padding.
-      spare = (panel.y + panel.height - text.y - text.height).round()
-      expect (day, width, spare >= 12.0) == (day, width, true)
+      for height in [390, 650] {
+        tab.resize(width, height)
+        expect (day, width, height, is_briefing_whole(tab)) == (day, width, height, true)
+      }
     }
   }
 }
