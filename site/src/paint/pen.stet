@@ -3,6 +3,7 @@ import browser
 import math { tau }
 
 pub const ink = "#1f3148"
+const font = "600 12px ui-rounded, system-ui, sans-serif"
 
 pub type Align = left | center | right
 
@@ -73,7 +74,7 @@ pub fn Pen.stroke(self, color: Str, width: F64, dashes: [F64] = []) {
 }
 
 pub fn Pen.text(self, words: Str, x: F64, y: F64, color: Str = ink, align: Align = :center) {
-  @context.font = "600 12px ui-rounded, system-ui, sans-serif"
+  @context.font = font
   @context.text_baseline = :middle
   @context.text_align = match align {
     :left => :left
@@ -85,6 +86,11 @@ pub fn Pen.text(self, words: Str, x: F64, y: F64, color: Str = ink, align: Align
   @context.fill_text(words, x, y)
 }
 
+pub fn Pen.text_width(self, words: Str) -> F64 {
+  @context.font = font
+  @context.measure_text(words).width
+}
+
 // Words on a rounded label, which is centered on the point unless that would cut it off.
 pub fn Pen.tag(self, words: Str, x: F64, y: F64, background: Str, color: Str = ink) {
   (middle, half) = @tag_place(words, x)
@@ -94,8 +100,7 @@ pub fn Pen.tag(self, words: Str, x: F64, y: F64, background: Str, color: Str = i
 
 // Where the middle of that label goes, and half of its width.
 pub fn Pen.tag_place(self, words: Str, x: F64) -> (F64, F64) {
-  @context.font = "600 12px ui-rounded, system-ui, sans-serif"
-  half = @context.measure_text(words).width / 2.0 + 8.0
+  half = @text_width(words) / 2.0 + 8.0
   (max(half + 6.0, min(x, @width - half - 6.0)), half)
 }
 

@@ -5,6 +5,7 @@ const left = 38.0
 const right = 20.0
 const top = 12.0
 const bottom = 24.0
+const label_gap = 6.0
 
 pub const label_gray = "#5d6b7e"
 pub const rule_gray = "#e3e7ed"
@@ -40,11 +41,37 @@ pub fn Plot.draw_axes(self, pen: Pen) {
     pen.text(short(value), left - 6.0, @y(value), label_gray, align: :right)
   }
 
-  for i in 0..=@time.steps {
-    seconds = @time.step * F64(i)
-    unit = if i == @time.steps { " s" } else { "" }
-    pen.text(short(seconds) + unit, @x(seconds), @height - 12.0, label_gray)
+  for label in @time_labels(words => pen.text_width(words)) {
+    pen.text(label.words, label.x, @height - 12.0, label_gray)
   }
+}
+
+// Its words are centered on x.
+data Label { words: Text, x: F64, width: F64 }
+
+// Every step has a label if that leaves gaps between them, or else every second step, and so on.
+fn Plot.time_labels(self, width_of: fn(Str) -> F64) -> List<Label> {
+  var stride = 1
+  loop {
+    last = @time.steps / stride
+    labels = List.filled_by(last + 1, i => {
+      seconds = @time.step * F64(i * stride)
+      words = short(seconds) + if i == last { " s" } else { "" }
+      Label { x: @x(seconds), width: width_of(words), words }
+    })
+
+    if are_apart(labels) { return labels }
+    stride += 1
+  }
+}
+
+fn are_apart(labels: [Label]) -> Bool {
+  for i in 1..labels.size {
+    (a, b) = (labels[i - 1], labels[i])
+    if b.x - a.x < (a.width + b.width) / 2.0 + label_gap { return false }
+  }
+
+  true
 }
 
 fn short(value: F64) -> Text { value.round_to(2).without_exponent() }
