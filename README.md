@@ -92,7 +92,7 @@ There are five days, each with its own wind and something different to find out.
 - That each day can be finished with three stars.
 - The advice. Tests follow every piece that's given on 3,240 launches across the week, and on generated ones, and check that it does what it says, and that what the report says of the lift-off, the parachute and the fence is true. Advice to tilt, or to pump a dud, may take several notches. The warning that a height is out of reach is compared with the best launches for each number of strokes.
 - Saving, reloading, two tabs, and interrupting a flight. A real Chromium is killed 2 seconds after a launch and after a start over, and drawn weeks are checked to depend on no storage that a kill can undo. A finished week, as the first version saved it, is opened and still has its stars, and the readings that its launches earn today. A saved day that now lacks a height is flown on. Recorded results for other launches notice a change to the physics or the weather.
-- What the page shows. Tests read back its figures, and sample pixels of the field, the close-up, the graphs and the picture of the air. They also check that the keyboard reaches the moments that pointing at a graph shows. Generated flights, and the highest and farthest, are checked to be all in the field's picture once they've landed, at sizes from a phone's to a large screen's. That picture is checked to come into view in short windows of every layout. The controls are checked to stay still through a day's flights at six widths, with a mouse and by touch. The close-up is checked to be clear of the field at nine widths, and each day's temperatures to be clear of its winds at four. Each day's briefing is checked to need no scrolling at nine widths, with a mouse and by touch, in one font. The graphs' times are checked to be apart. The wind's arrows are measured, and the estimate's mark is looked for in the picture and at both edges. The scenery was only looked at.
+- What the page shows. Tests read back its figures, and sample pixels of the field, the close-up, the graphs and the picture of the air. They also check that the keyboard reaches the moments that pointing at a graph shows. Generated flights, and the highest and farthest, are checked to be all in the field's picture once they've landed, at sizes from a phone's to a large screen's. That picture is checked to come into view in short windows of every layout. The controls are checked to stay still through a day's flights at six widths, with a mouse and by touch. The close-up is checked to be clear of the field at nine widths and of its label at five, and each day's temperatures to be clear of its winds at four. Each day's briefing is checked to need no scrolling at nine widths, with a mouse and by touch, in one font. The graphs' times are checked to be apart. The wind's arrows are measured, and the estimate's mark is looked for in the picture and at both edges. The scenery was only looked at.
 - That the stars a player sees are the ones that were earned. They and the allowance's bar are read from Chromium's picture of the screen without their colors, in light and dark, with forced colors on and off.
 - Which noises a flight makes, and when. Nobody has listened to them.
 
@@ -115,7 +115,7 @@ As saved text is read, it's checked to keep within the sliders' limits, and not 
 - In any window from 320 pixels high, launching or watching a flight brings the whole field and "Skip to the landing" into view. The field is never taller than the window, so in a short one its heights may not line up with the picture of the air. The close-up and the controls may need scrolling.
 - The sliders, Launch and "Start over" stay still in their panel through a flight, new or watched again, unless it completes the day. So the estimate keeps its room while it's hidden.
 - A graph that's too narrow for all of its times labels every second one, or fewer.
-- The close-up never covers the field. On a phone it's beside Launch.
+- The close-up never covers the field, and its label is under its picture. On a phone it's beside Launch.
 - Sliders that were moved but not launched aren't remembered. Coming back to a day puts them at its latest launch.
 - Starting a day over gives back its allowance and clears its readings. Its best stars stay, and starting over in mid-air keeps the stars that the flight would have earned.
 - The browser saves the launches, how many of each day's are liable for fetching, and each day's best score. There's one set of physics, and saved launches are flown again by it on each visit, so they may gain or lose readings when it changes. A saved best score stays, unless those launches now complete the day in fewer strokes, and then any after that are left out. A day that now lacks a height can be flown on with the strokes that it has left.

@@ -55,20 +55,13 @@ canvas { display: block; width: 100%; height: 100%; min-height: 0 }
 .field { grid-area: field; position: relative; max-height: var(--tallest-field); scroll-margin: 8px; outline: none }
 .skip { position: absolute; top: 10px; right: 10px; background: #fff }
 
+/* The rocket can reach any part of the picture, so its label goes underneath. */
 .close-up {
   grid-area: close-up;
-  position: relative;
+  display: grid;
+  grid-template-rows: minmax(0, 1fr) auto;
 
-  p {
-    position: absolute;
-    inset: 8px auto auto 8px;
-    margin: 0;
-    padding: 2px 10px;
-    border-radius: 99px;
-    background: #ffffffd9;
-    font-weight: 600;
-    font-variant-numeric: tabular-nums;
-  }
+  p { margin: 0; padding: 2px; text-align: center; font-weight: 600; font-variant-numeric: tabular-nums }
 }
 
 .panel h2 { margin: 0; font-size: 1rem; font-weight: 700 }
