@@ -111,7 +111,7 @@ As saved text is read, it's checked to keep within the sliders' limits, and not 
 - The Expected column and the report give just the place, without "over the fence", as Landed does. Estimates aren't saved, but are worked out again from the flights before each one.
 - The sky's streaks, the clouds and the trees move with the true wind. They give no figure.
 - "On to…" and "The week is done" go by the best scores, even if a saved day now lacks a height.
-- So that the briefing fits, the report and the graphs take 48 pixels from the field's height from 1121 to 1279 pixels wide. By touch, where the text is larger, they take 100 there, and 48 on wider screens. A long report may still scroll on a laptop or a tablet.
+- So that the briefing fits, the report and the graphs take 48 pixels from the field's height from 1121 to 1279 pixels wide. By touch, where the text is larger, they take 96 there, and 48 on wider screens. A long report may still scroll on a laptop or a tablet.
 - In any window from 320 pixels high, launching or watching a flight brings the whole field and "Skip to the landing" into view. The field is never taller than the window, so in a short one its heights may not line up with the picture of the air. The close-up and the controls may need scrolling.
 - The sliders, Launch and "Start over" stay still in their panel through a flight, new or watched again, unless it completes the day. So the estimate keeps its room while it's hidden.
 - A graph that's too narrow for all of its times labels every second one, or fewer.

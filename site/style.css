@@ -91,14 +91,15 @@ canvas { display: block; width: 100%; height: 100%; min-height: 0 }
   .board { grid-template-rows: minmax(0, 1fr) 182px 264px }
 }
 
-/* By touch the text is larger, so the report needs more again. The field keeps its least height. */
+/* By touch the text is larger, so the report needs more again. */
 @media (pointer: coarse) and (width > 1120px) {
   .board { grid-template-rows: minmax(0, 1fr) 182px 264px }
 }
 
+/* The masthead stays on one line, and the board grows so that the field's heights aren't crowded. */
 @media (pointer: coarse) and (1120px < width < 1280px) {
   .masthead { column-gap: 8px }
-  .board { grid-template-rows: minmax(0, 1fr) 130px 316px; min-height: 692px }
+  .board { grid-template-rows: minmax(0, 1fr) 134px 312px; min-height: 674px }
 }
 
 /* On a tablet, the controls sit beside the field and everything else goes below. */
