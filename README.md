@@ -79,7 +79,7 @@ There are five days, each with its own wind and something different to find out.
 
 - **Each launch that's accepted is recorded, and one that's refused changes nothing.** Flying a day's recorded launches again gives the same flights, readings and strokes left, as long as the physics hasn't changed. Launching or starting over leaves the other days alone.
 - **Launching or starting over never lowers a day's best stars, and a complete day has its stars.** A launch changes the best score only by completing the day for the first time, or in fewer strokes. Three stars are for the day's target or fewer. The line between two stars and one is only tested.
-- **Start over never runs without a yes,** and only launching, starting over and the sound switch write to the browser's storage. These two are proved of the page itself, and rest on Stet's experimental model of a page.
+- **Start over never runs without a yes,** and only launching, starting over and the sound switch write to the browser's storage, apart from Stet's putting back what a kill took. These two are proved of the page itself, and rest on Stet's experimental model of a page.
 
 ### The advice
 
@@ -126,7 +126,7 @@ As saved text is read, it's checked to keep within the sliders' limits, and not 
 
 ## The code
 
-All of it is in site/src.
+All of it is in site/src, with its tests. The scripts in test/ do what a test tab can't: they kill the browser, and force its colors.
 
 | Where | What |
 |-|-|
