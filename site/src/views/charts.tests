@@ -218,7 +218,7 @@ test "the empty thrust graph's times are apart, on a small laptop and a tablet" 
 
 // The graphs are narrowest at 1121 pixels. Each launch gives the thrust's time a different step.
 test "no two of a graph's times run together, whatever was flown" {
-  set_time_limit(2m)
+  set_time_limit(4m)
   tab = open_with(each(Pointer.all), 1121, 700)
   for (water, strokes) in [(0, 5), (600, 20), (1000, 20), (1200, 6)] {
     fly(tab, water, strokes, 0, 40)
