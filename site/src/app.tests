@@ -115,11 +115,6 @@ test "the page fits a phone, a tablet and a laptop, with the field and Launch on
   expect not tab.overflows_horizontally(css("html"))
 }
 
-fn overlap(tab: BrowserTab, first: Str, second: Str) -> Bool {
-  (a, b) = (tab.bounding_box(css(first)), tab.bounding_box(css(second)))
-  a.x < b.x + b.width and b.x < a.x + a.width and a.y < b.y + b.height and b.y < a.y + a.height
-}
-
 // A path can go anywhere in the field's picture.
 test "the close-up covers none of the field or its controls, on a screen of any width" {
   set_time_limit(2m)
@@ -138,9 +133,11 @@ test "the close-up covers none of the field or its controls, on a screen of any 
 
   for width in [320, 390, 550, 700, 701, 1120, 1121, 1280, 1920] {
     tab.resize(width, 800)
-    expect tab.bounding_box(css(".close-up")).width > 80.0
+    inset = tab.bounding_box(css(".close-up"))
+    expect inset.width > 80.0
     expect not tab.overflows_horizontally(css(".controls"))
-    expect (width, others.filter(other => overlap(tab, ".close-up", other))) == (width, [])
+    covered = others.filter(other => inset.overlaps(tab.bounding_box(css(other))))
+    expect (width, covered) == (width, [])
   }
 }
 
@@ -168,10 +165,11 @@ test "the close-up's label covers none of its picture, and is all in its panel" 
   set_up(tab, 1600, 40, -35, 30)
   for (width, height) in [(701, 320), (1120, 800), (1121, 600), (1280, 600), (1920, 1080)] {
     tab.resize(width, height)
-    expect (width, overlap(tab, ".close-up p", ".close-up canvas")) == (width, false)
     (panel, label) = (tab.bounding_box(css(".close-up")), tab.bounding_box(css(".close-up p")))
+    picture = tab.bounding_box(css(".close-up canvas"))
+    expect (width, label.overlaps(picture)) == (width, false)
     expect label.y + label.height <= panel.y + panel.height + 0.5
-    expect tab.bounding_box(css(".close-up canvas")).height > 130.0
+    expect picture.height > 130.0
   }
 }
 

@@ -3,9 +3,10 @@
 import json
 import random
 import test_tabs { BrowserTab, TabStorageArea, css, open_blank_tab, open_tab, role, wait }
-import ./helpers { allowance, fly, notebook, open_day, stars }
-import ./rules/survey { Survey }
+import ./helpers { allowance, confirm_start_over, fly, fly_solution, notebook, open_day, stars }
+import ./rules/examples { solution }
 import ./rules/flight
+import ./rules/survey { Survey }
 
 // The first version of the page saved this, apart from the line breaks. Never bring it up to date.
 // Tuesday was finished for three stars, started over, and then finished for one.
@@ -64,7 +65,7 @@ test "a saved day that now lacks a height keeps its best score, and can be flown
   expect tab.texts(css(".logbook tbody td:nth-child(2)")) == ["600 mL", "1100 mL"]
   expect stars(tab) == [0, 3, 0, 0, 0] and allowance(tab) == "95 of 130 strokes left"
 
-  for it in diary.solution(:tuesday) { fly(tab, it.water, it.strokes, it.tilt, it.timer) }
+  fly_solution(tab, :tuesday)
   expect tab.has_text(css(".score"), "took 72 strokes") and stars(tab) == [0, 3, 0, 0, 0]
   expect json.decode<Diary>(tab.stored(:unsent, "diary") else "").entry(:tuesday).best == 35
 }
@@ -72,8 +73,7 @@ test "a saved day that now lacks a height keeps its best score, and can be flown
 test "starting one day over and launching again leaves the rest of a saved week alone"
     with test_tabs {
   tab = open_saved_week()
-  tab.click("Fly Thursday again")
-  tab.click(css("dialog .danger"))
+  confirm_start_over(tab, "Fly Thursday again")
   fly(tab, 0, 7, 0, 30)
 
   var expected = json.decode<Diary>(saved_week)
@@ -121,8 +121,7 @@ test "a saved day that its launches now complete has its stars, and keeps them" 
   tab.visit("/")
   expect tab.count(css(".discovery .earned")) == 2
   expect stars(tab) == [2, 0, 0, 0, 0]
-  tab.click("Fly Monday again")
-  tab.click(css("dialog .danger"))
+  confirm_start_over(tab, "Fly Monday again")
   tab.reload()
   expect notebook(tab) == "No readings yet" and stars(tab) == [2, 0, 0, 0, 0]
 }
@@ -146,7 +145,7 @@ test "a day that was finished before fetching had a cost keeps its strokes and i
     with test_tabs {
   stray = Setup { water: 500, strokes: 12, tilt: 30, timer: 30 }
   tab = open_blank_tab()
-  tab.store(:local, "diary", diary.old_text(:monday, [stray] + diary.solution(:monday), best: 45))
+  tab.store(:local, "diary", diary.old_text(:monday, [stray] + solution(:monday), best: 45))
   tab.visit("/")
   expect tab.texts(css(".score")) == ["Monday took 45 strokes."]
   expect stars(tab) == [3, 0, 0, 0, 0] and tab.count(css(".discovery .earned")) == 3
@@ -174,8 +173,7 @@ test "a stray flight from before fetching had a cost stays free, and the same on
   tab.click("Skip to the landing")
   expect tab.is_visible(old_remark)
 
-  tab.click("Start over")
-  tab.click(css("dialog .danger"))
+  confirm_start_over(tab)
   fly(tab, 1000, 27, 0, 40)
   expect allowance(tab) == "113 of 150 strokes left" and strokes_in_logbook(tab) == ["27 + 10"]
 }
@@ -201,8 +199,7 @@ test "a week that was saved with a fetching opens as it was, and can be added to
     expect tab.has_text(css(".score"), "Monday took 55 strokes.")
   }
 
-  tab.click("Fly Monday again")
-  tab.click(css("dialog .danger"))
+  confirm_start_over(tab, "Fly Monday again")
   tab.reload()
   open_day(tab, "Monday")
   expect tab.count(css(".logbook tbody button")) == 0 and stars(tab) == [2, 0, 0, 0, 0]
@@ -222,7 +219,7 @@ test "an old week is kept as an older tab last saved it, even if the first save 
     with test_tabs {
   tab = open_blank_tab()
   tab.visit("/")
-  tab.store(:local, "diary", diary.old_text(:tuesday, diary.solution(:tuesday)))
+  tab.store(:local, "diary", diary.old_text(:tuesday, solution(:tuesday)))
   tab.set_storage_full(true)
   fly(tab, 0, 5, 0, 30)
   expect stars(tab) == [0, 3, 0, 0, 0]
@@ -235,7 +232,7 @@ test "an old week is kept as an older tab last saved it, even if the first save 
 test "another tab's launch doesn't take a page that has just opened to its day" with test_tabs {
   (first, second) = (open_tab("/"), open_tab("/"))
   open_day(first, "Tuesday")
-  for it in diary.solution(:tuesday) { fly(first, it.water, it.strokes, it.tilt, it.timer) }
+  fly_solution(first, :tuesday)
   wait(100ms)
   expect stars(second) == [0, 3, 0, 0, 0] and second.is_visible("Monday's logbook")
 }
@@ -246,8 +243,10 @@ fn play_at_random(tab: BrowserTab, edit expected: Diary, edit rng: random.Rng) {
   open_day(tab, today.label)
   before = expected.survey(today)
   if not before.attempts.is_empty() and rng.below(2) == 0 {
-    tab.click(if before.is_complete() { "Fly {today.label} again" } else { "Start over" })
-    tab.click(css("dialog .danger"))
+    confirm_start_over(
+      tab,
+      if before.is_complete() { "Fly {today.label} again" } else { "Start over" },
+    )
     return expected.start_over(today)
   }
 

@@ -1,4 +1,6 @@
 import test_tabs { BrowserTab, css, open_blank_tab }
+import ./rules/examples
+import ./rules/weather { Day }
 
 pub fn slider(name: Str) -> Text { css("input[aria-label='{name}']") }
 
@@ -13,6 +15,17 @@ pub fn fly(tab: BrowserTab, water: Int, strokes: Int, tilt: Int, timer: Int) {
   set_up(tab, water, strokes, tilt, timer)
   tab.click("Launch")
   tab.click("Skip to the landing")
+}
+
+// The tab has to be on that day already.
+pub fn fly_solution(tab: BrowserTab, day: Day) {
+  for it in examples.solution(day) { fly(tab, it.water, it.strokes, it.tilt, it.timer) }
+}
+
+// Presses the button that asks, and says yes.
+pub fn confirm_start_over(tab: BrowserTab, button: Str = "Start over") {
+  tab.click(button)
+  tab.click(css("dialog .danger"))
 }
 
 pub fn allowance(tab: BrowserTab) -> Text { tab.texts(css(".allowance p")).join("") }

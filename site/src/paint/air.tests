@@ -1,6 +1,5 @@
 import test_tabs { BrowserTab, css, open_tab, wait }
-import ../helpers { fly, open_day }
-import ../rules/diary
+import ../helpers { fly, fly_solution, open_day }
 
 with test_tabs
 
@@ -45,7 +44,7 @@ test "a finished day's temperatures are clear of its heights and its winds, at a
   day = each(Day.all)
   tab = open_tab("/")
   open_day(tab, day.label)
-  for it in diary.solution(day) { fly(tab, it.water, it.strokes, it.tilt, it.timer) }
+  fly_solution(tab, day)
 
   canvas = css(".air canvas")
   for width in [320, 390, 1121, 1280] {

@@ -1,6 +1,6 @@
 import test_tabs { BrowserTab, becomes_true, css, open_tab, wait }
 import ../helpers { Pointer, fly, is_painted, open_day, open_with, set_up }
-import ../rules/diary
+import ../rules/examples { solution }
 import ../rules/flight
 import ../rules/setup { Setup }
 import ../rules/weather { Day }
@@ -224,12 +224,12 @@ test "the ring leaves a landing's marker and label in view, and goes for a fligh
   tab = open_tab("/")
   fly(tab, 800, 20, 0, 32)
   wait(100ms)
-  landings = diary.solution(:monday).map(it => flight.fly(it, :monday).landing().body.position.x)
+  landings = solution(:monday).map(it => flight.fly(it, :monday).landing().body.position.x)
   expect has_mark(tab, landings[0], 0, 0x14663a, below: 11)
   expect has_ring(tab, landings[0], estimate_blue)
 
   // The ring's label waits until it's clear of the landing's. Each is 100 pixels wide or so.
-  notebook = Survey.after(:monday, diary.solution(:monday)[..1])
+  notebook = Survey.after(:monday, solution(:monday)[..1])
   for (tilt, is_labeled) in [(-12, true), (-3, false)] {
     set_up(tab, 800, 20, tilt, 32)
     wait(100ms)

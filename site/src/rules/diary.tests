@@ -1,24 +1,5 @@
+import ./examples { choose, solution }
 import ./flight
-
-// Launches that complete each day, as water, strokes, tilt and timer.
-pub fn solution(day: Day) -> List<Setup> {
-  match day {
-    :monday => [choose(800, 20, 0, 32), choose(600, 13, 0, 25)]
-    :tuesday => [choose(600, 13, 0, 20), choose(1100, 24, -9, 47)]
-    :wednesday => [choose(600, 18, -6, 37), choose(1100, 28, 6, 50)]
-    :thursday => [choose(600, 9, -18, 20), choose(1000, 20, 6, 44), choose(1100, 30, 0, 48)]
-    :friday => [choose(600, 13, -3, 22), choose(1000, 26, -15, 46), choose(1100, 36, -8, 48)]
-  }
-}
-
-fn choose(
-  water: setup.Water,
-  strokes: setup.Strokes,
-  tilt: setup.Tilt,
-  timer: setup.Timer,
-) -> Setup {
-  Setup { water, strokes, tilt, timer }
-}
 
 fn play(edit diary: Diary, day: Day, launches: [Setup]) {
   for launch in launches { expect diary.launch(day, launch) }

@@ -1,14 +1,7 @@
-import ./diary
+import ./examples { choose, high, low, solution }
 import ./motion { Surroundings }
-import ./setup { Strokes, Tilt, Timer, Water }
-
-fn choose(water: Water, strokes: Strokes, tilt: Tilt, timer: Timer) -> Setup {
-  Setup { water, strokes, tilt, timer }
-}
 
 const small = choose(400, 12, 0, 20)
-const low = choose(600, 13, 0, 25)
-const high = choose(800, 20, 0, 32)
 
 // The place to the centimeter, and the height that's named.
 fn told(day: Day, launches: [Setup], next: Setup) -> (Text, Int?) {
@@ -112,10 +105,10 @@ test "the estimate matches a plain model, and a certain one is the very landing"
 test "that holds with each part of a day's readings, for peaks on both sides of every line" {
   set_time_limit(2m)
   day = each(Day.all)
-  solution = diary.solution(day)
+  all = solution(day)
   var certain_aloft = 0
-  for one in solution {
-    for launches in [solution.filter(it => it == one), solution.filter(it => it != one)] {
+  for one in all {
+    for launches in [all.filter(it => it == one), all.filter(it => it != one)] {
       notebook = Survey.after(day, launches)
       for strokes in 1..=setup.max_strokes {
         for (water, tilt, timer) in [(300, -20, 15), (700, 0, 30), (1000, 12, 45)] {
@@ -133,7 +126,7 @@ test "each flight's estimate stays as it was just before its launch" (day: Day, 
   var notebook = Survey(day)
   var shown = List<Estimate?>()
   twice: List<Setup> = [small, small]
-  for next in twice + diary.solution(day)[1..] + others {
+  for next in twice + solution(day)[1..] + others {
     estimate = for_next(notebook, next)
     if notebook.launch(next) { shown.push(estimate) }
     expect List.filled_by(shown.size, i => some(at_launch(notebook, i))) == shown

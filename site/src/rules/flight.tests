@@ -1,9 +1,6 @@
+import ./examples { upright }
 import ./survey
 import ./vector { Vector }
-
-fn upright(water: setup.Water, strokes: setup.Strokes, timer: setup.Timer = 70) -> Flight {
-  fly(Setup { water, strokes, tilt: 0, timer }, :monday)
-}
 
 // The textbook equations of an upright flight in still air, in SI units and in much finer steps.
 fn textbook_peak(milliliters: Int, strokes: Int) -> F64 {

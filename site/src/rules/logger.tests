@@ -1,6 +1,4 @@
-fn upright(water: setup.Water, strokes: setup.Strokes, timer: setup.Timer) -> Flight {
-  flight.fly(Setup { water, strokes, tilt: 0, timer }, :monday)
-}
+import ./examples { upright }
 
 fn heights_read(flown: Flight) -> List<Int> { readings(flown, :monday).map(it => it.height) }
 

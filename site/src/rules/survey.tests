@@ -1,5 +1,4 @@
-const high = Setup { water: 800, strokes: 20, tilt: 0, timer: 32 }
-const low = Setup { water: 600, strokes: 13, tilt: 0, timer: 25 }
+import ./examples { high, low }
 
 fn heights(survey: Survey) -> List<Int> { survey.readings().map(it => it.height) }
 

@@ -1,7 +1,5 @@
+import ./examples { high, low }
 import ./setup { Setup }
-
-const low = Setup { water: 600, strokes: 13, tilt: 0, timer: 25 }
-const high = Setup { water: 800, strokes: 20, tilt: 0, timer: 32 }
 
 fn winds_after(day: Day, launches: [Setup]) -> List<(Int, F64)> {
   known(Survey.after(day, launches)).map(it => (it.height, it.speed))

@@ -1,5 +1,7 @@
 import test_tabs { BrowserTab, becomes_true, css, open_tab, wait }
-import ../helpers { Pointer, allowance, estimated, fly, open_day, open_with, set_up, slider }
+import ../helpers {
+  Pointer, allowance, confirm_start_over, estimated, fly, open_day, open_with, set_up, slider,
+}
 import ../rules/weather
 
 with test_tabs
@@ -143,8 +145,7 @@ test "each flight is fetched once, and starting over gives the strokes back" {
   expect allowance(tab) == "86 of 150 strokes left"
   tab.click("Skip to the landing")
   expect allowance(tab) == "76 of 150 strokes left"
-  tab.click("Start over")
-  tab.click(css("dialog .danger"))
+  confirm_start_over(tab)
   expect allowance(tab) == "150 of 150 strokes left"
 }
 

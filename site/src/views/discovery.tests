@@ -1,6 +1,9 @@
 import json
 import test_tabs { css, open_tab, wait }
-import ../helpers { allowance, estimated, fly, notebook, set_up, stars, winds_listed }
+import ../helpers {
+  allowance, confirm_start_over, estimated, fly, fly_solution, notebook, set_up, stars,
+  winds_listed,
+}
 
 with test_tabs
 
@@ -9,7 +12,7 @@ test "a whole week, from Monday's first launch to the last star" {
   tab = open_tab("/")
   for day in Day.all {
     if day != :monday { tab.click("On to {day.label}") }
-    for it in diary.solution(day) { fly(tab, it.water, it.strokes, it.tilt, it.timer) }
+    fly_solution(tab, day)
     expect tab.is_visible(stories.discovery(day))
   }
 
@@ -50,8 +53,7 @@ test "flying a day again asks first, and keeps its stars" {
   tab.click("Fly Monday again")
   tab.click("Cancel")
   expect tab.is_visible("4 of 4 read")
-  tab.click("Fly Monday again")
-  tab.click(css("dialog .danger"))
+  confirm_start_over(tab, "Fly Monday again")
   expect allowance(tab) == "100 of 100 strokes left" and notebook(tab) == "No readings yet"
   expect stars(tab) == [3, 0, 0, 0, 0]
 }
@@ -61,8 +63,7 @@ test "starting over in mid-air drops the flight and its readings" {
   tab.set_frame_rate(2)
   tab.click("Launch")
   wait(1s)
-  tab.click("Start over")
-  tab.click(css("dialog .danger"))
+  confirm_start_over(tab)
   wait(10s)
   expect allowance(tab) == "100 of 100 strokes left" and notebook(tab) == "No readings yet"
   expect tab.is_visible("Monday: Sunshine") and tab.is_enabled("Launch")

@@ -1,6 +1,8 @@
 import json
 import test_tabs { BrowserTab, css, open_tab, wait }
-import ../helpers { allowance, estimated, fly, notebook, open_day, set_up, winds_listed }
+import ../helpers {
+  allowance, confirm_start_over, estimated, fly, notebook, open_day, set_up, winds_listed,
+}
 import ../rules/setup { Setup }
 
 with test_tabs
@@ -104,8 +106,7 @@ test "what was expected outlasts later flights and a reload, and goes with a fre
     "Wind at 30 m: 4.2 m/s to the right",
   ]
 
-  tab.click("Start over")
-  tab.click(css("dialog .danger"))
+  confirm_start_over(tab)
   set_up(tab, 400, 12, 0, 20)
   expect winds_listed(tab) == ["Wind at the ground: 2.4 m/s to the right"]
   expect estimated(tab) == ["Should land 8 m right", "The wind at 10 m hasn't been read."]
