@@ -12,10 +12,15 @@ new MutationObserver((_, observer) => {
 """
 
 
+def column(browser, heading):
+    before = browser.texts(".logbook th").index(heading)
+    return browser.texts(f".logbook tbody td:nth-child({before + 1})")
+
+
 def on_show(browser):
     return {
         "day": browser.texts(".logbook h2")[0].removesuffix("'s logbook"),
-        "flights": browser.texts(".logbook tbody td:nth-child(3)"),
+        "flights": column(browser, "Strokes"),
         "strokes": browser.texts(".allowance p, .score")[0],
         "stars": len(browser.texts("[role=tab] .earned")),
     }

@@ -1,5 +1,7 @@
 import test_tabs { BoundingBox, BrowserTab, becomes_true, css, open_tab, wait }
 import ./helpers { Pointer, allowance, fly, is_painted, open_day, open_with, set_up, slider }
+import ./rules/examples { choose }
+import ./rules/old_weeks { old_text }
 
 with test_tabs
 
@@ -190,11 +192,12 @@ test "a browser that can't save still plays" {
 }
 
 test "a saved diary that overspends or can't be read doesn't break the allowance" {
-  dud = `{"water":0,"strokes":40,"tilt":0,"timer":30}`
-  refund = `{"water":0,"strokes":-40,"tilt":0,"timer":30}`
-  (launches, left) = each(([dud, dud, dud], 20), ([dud, dud, refund], 100))
+  dud = choose(0, 40, 0, 30)
+  overspent = old_text(:monday, [dud, dud, dud], form: :only_launches)
+  refunded = overspent.replace(`40,"tilt":0,"timer":30}]`, `-40,"tilt":0,"timer":30}]`)
+  (text, left) = each((overspent, 20), (refunded, 100))
   tab = open_tab("/")
-  tab.store(:local, "diary", `{"entries":{"monday":{"launches":[` + launches.join(",") + "]}}}")
+  tab.store(:local, "diary", text)
   tab.reload()
   expect allowance(tab) == "{left} of 100 strokes left"
 }

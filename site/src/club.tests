@@ -3,9 +3,13 @@
 import json
 import random
 import test_tabs { BrowserTab, TabStorageArea, css, open_blank_tab, open_tab, role, wait }
-import ./helpers { allowance, confirm_start_over, fly, fly_solution, notebook, open_day, stars }
-import ./rules/examples { solution }
+import ./helpers {
+  allowance, column, confirm_start_over, fly, fly_solution, notebook, open_day, open_old_week,
+  stars,
+}
+import ./rules/examples { choose, high, low, solution }
 import ./rules/flight
+import ./rules/old_weeks { old_text }
 import ./rules/survey { Survey }
 
 // The first version of the page saved this, apart from the line breaks. Never bring it up to date.
@@ -30,12 +34,7 @@ table notebook_in_saved_week(day: Day) -> Str {
   :friday    => "13.0 °C at 10 m, 12.7 °C at 30 m, 12.9 °C at 40 m, 15.9 °C at 60 m, 18.2 °C at 70 m"
 }
 
-fn open_saved_week() -> BrowserTab {
-  tab = open_blank_tab()
-  tab.store(:local, "diary", saved_week.utf8_lossy())
-  tab.visit("/")
-  tab
-}
+fn open_saved_week() -> BrowserTab { open_old_week(saved_week.utf8_lossy()) }
 
 test "a finished week's saved text keeps its stars and its strokes, and is flown again"
     with test_tabs {
@@ -57,12 +56,10 @@ test "a finished week's saved text keeps its stars and its strokes, and is flown
 
 test "a saved day that now lacks a height keeps its best score, and can be flown on"
     with test_tabs {
-  launches = `{"water":600,"strokes":12,"tilt":0,"timer":20},{"water":1100,"strokes":23,"tilt":-9,"timer":44}`
-  tab = open_blank_tab()
-  tab.store(:local, "diary", `{"entries":{"tuesday":{"best":35,"launches":[` + launches + "]}}}")
-  tab.visit("/")
+  launches = [choose(600, 12, 0, 20), choose(1100, 23, -9, 44)]
+  tab = open_old_week(old_text(:tuesday, launches, best: 35, form: :no_latest_day))
   open_day(tab, "Tuesday")
-  expect tab.texts(css(".logbook tbody td:nth-child(2)")) == ["600 mL", "1100 mL"]
+  expect column(tab, "Water") == ["600 mL", "1100 mL"]
   expect stars(tab) == [0, 3, 0, 0, 0] and allowance(tab) == "95 of 130 strokes left"
 
   fly_solution(tab, :tuesday)
@@ -114,11 +111,7 @@ test "the highest launch lands where it did when this was recorded" {
 
 // In the first version, the second launch flew too high to read 10 m, so no score was saved.
 test "a saved day that its launches now complete has its stars, and keeps them" with test_tabs {
-  launches =
-    `{"water":800,"strokes":20,"tilt":0,"timer":32},{"water":200,"strokes":31,"tilt":0,"timer":15}`
-  tab = open_blank_tab()
-  tab.store(:local, "diary", `{"entries":{"monday":{"launches":[` + launches + "]}}}")
-  tab.visit("/")
+  tab = open_old_week(old_text(:monday, [high, choose(200, 31, 0, 15)], form: :only_launches))
   expect tab.count(css(".discovery .earned")) == 2
   expect stars(tab) == [2, 0, 0, 0, 0]
   confirm_start_over(tab, "Fly Monday again")
@@ -128,44 +121,34 @@ test "a saved day that its launches now complete has its stars, and keeps them" 
 
 test "a player whose saved week can't be read is told so, and its text is kept" with test_tabs {
   damaged = saved_week.utf8_lossy().replace(`"strokes":36`, `"strokes":41`)
-  tab = open_blank_tab()
-  tab.store(:local, "diary", damaged)
-  tab.visit("/")
+  tab = open_old_week(damaged)
   expect stars(tab) == [0, 0, 0, 0, 0] and tab.count(role(:alert), showing: "couldn't be read") == 1
   fly(tab, 400, 12, 0, 20)
   expect tab.stored(:local, "diary") == damaged
   expect tab.count(role(:alert), showing: "couldn't be read") == 0
 }
 
-fn strokes_in_logbook(tab: BrowserTab) -> List<Text> {
-  tab.texts(css(".logbook tbody td:nth-child(3)"))
-}
-
 test "a day that was finished before fetching had a cost keeps its strokes and its stars"
     with test_tabs {
   stray = Setup { water: 500, strokes: 12, tilt: 30, timer: 30 }
-  tab = open_blank_tab()
-  tab.store(:local, "diary", diary.old_text(:monday, [stray] + solution(:monday), best: 45))
-  tab.visit("/")
+  tab = open_old_week(old_text(:monday, [stray] + solution(:monday), best: 45))
   expect tab.texts(css(".score")) == ["Monday took 45 strokes."]
   expect stars(tab) == [3, 0, 0, 0, 0] and tab.count(css(".discovery .earned")) == 3
-  expect strokes_in_logbook(tab) == ["12", "20", "13"]
+  expect column(tab, "Strokes") == ["12", "20", "13"]
 }
 
 test "a stray flight from before fetching had a cost stays free, and the same one again doesn't"
     with test_tabs {
   stray = Setup { water: 1000, strokes: 27, tilt: 0, timer: 40 }
   old_remark = "It landed 27 m past the left fence. Tilt more to the right."
-  tab = open_blank_tab()
-  tab.store(:local, "diary", diary.old_text(:wednesday, [stray]))
-  tab.visit("/")
-  expect allowance(tab) == "123 of 150 strokes left" and strokes_in_logbook(tab) == ["27"]
+  tab = open_old_week(old_text(:wednesday, [stray]))
+  expect allowance(tab) == "123 of 150 strokes left" and column(tab, "Strokes") == ["27"]
   expect tab.is_visible(old_remark)
 
   fly(tab, 1000, 27, 0, 40)
   for _ in 0..2 {
     expect allowance(tab) == "86 of 150 strokes left"
-    expect strokes_in_logbook(tab) == ["27", "27 + 10"]
+    expect column(tab, "Strokes") == ["27", "27 + 10"]
     tab.reload()
   }
 
@@ -175,17 +158,14 @@ test "a stray flight from before fetching had a cost stays free, and the same on
 
   confirm_start_over(tab)
   fly(tab, 1000, 27, 0, 40)
-  expect allowance(tab) == "113 of 150 strokes left" and strokes_in_logbook(tab) == ["27 + 10"]
+  expect allowance(tab) == "113 of 150 strokes left" and column(tab, "Strokes") == ["27 + 10"]
 }
 
 test "a week that was saved with a fetching opens as it was, and can be added to and started over"
     with test_tabs {
   set_time_limit(2m)
-  launches = `{"water":500,"strokes":12,"tilt":30,"timer":30},{"water":800,"strokes":20,"tilt":0,"timer":32},{"water":600,"strokes":13,"tilt":0,"timer":25}`
-  monday = `{"launches":[` + launches + `],"best":55,"liable":3}`
-  tab = open_blank_tab()
-  tab.store(:local, "diary", `{"entries":{"monday":` + monday + `},"latest_day":"monday"}`)
-  tab.visit("/")
+  launches = [choose(500, 12, 30, 30), high, low]
+  tab = open_old_week(old_text(:monday, launches, best: 55, form: :with_fetching))
   for is_added_to in [false, true] {
     if is_added_to {
       open_day(tab, "Wednesday")
@@ -195,7 +175,7 @@ test "a week that was saved with a fetching opens as it was, and can be added to
       open_day(tab, "Monday")
     }
 
-    expect strokes_in_logbook(tab) == ["12 + 10", "20", "13"] and stars(tab) == [2, 0, 0, 0, 0]
+    expect column(tab, "Strokes") == ["12 + 10", "20", "13"] and stars(tab) == [2, 0, 0, 0, 0]
     expect tab.has_text(css(".score"), "Monday took 55 strokes.")
   }
 
@@ -219,7 +199,7 @@ test "an old week is kept as an older tab last saved it, even if the first save 
     with test_tabs {
   tab = open_blank_tab()
   tab.visit("/")
-  tab.store(:local, "diary", diary.old_text(:tuesday, solution(:tuesday)))
+  tab.store(:local, "diary", old_text(:tuesday, solution(:tuesday)))
   tab.set_storage_full(true)
   fly(tab, 0, 5, 0, 30)
   expect stars(tab) == [0, 3, 0, 0, 0]
@@ -265,10 +245,8 @@ test "whatever is played, in a new week or an old one, is all there after a kill
   set_time_limit(2m)
   is_old_week = each(false, true)
   var rng = random.new(each(1, 2))
-  old_text: Text? = if is_old_week { saved_week.utf8_lossy() } else { none }
-  tab = open_blank_tab()
-  tab.store(:local, "diary", old_text)
-  tab.visit("/")
+  earlier: Text? = if is_old_week { saved_week.utf8_lossy() } else { none }
+  tab = open_old_week(earlier)
   var expected = if is_old_week { json.decode<Diary>(saved_week) } else { Diary() }
   for _ in 0..8 { play_at_random(tab, edit expected, edit rng) }
 
@@ -276,7 +254,7 @@ test "whatever is played, in a new week or an old one, is all there after a kill
     for key in tab.stored_keys(area) { tab.store(area, key, none, is_heard: false) }
   }
 
-  tab.store(:local, "diary", old_text, is_heard: false)
+  tab.store(:local, "diary", earlier, is_heard: false)
   tab.reload()
   expect stars(tab) == Day.all.map(day => expected.best_stars(day))
   for day in Day.all {

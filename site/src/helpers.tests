@@ -43,6 +43,13 @@ pub fn notebook(tab: BrowserTab) -> Text { tab.name_of(css(".air canvas")) }
 
 pub fn winds_listed(tab: BrowserTab) -> List<Text> { tab.texts(css(".air li")) }
 
+// The cells under one of the logbook's headings.
+pub fn column(tab: BrowserTab, heading: Str) -> List<Text> {
+  before = tab.texts(css(".logbook th")).find_where(it => it == heading)
+    else panic("the logbook has no such column")
+  tab.texts(css(".logbook tbody td:nth-child({before + 1})"))
+}
+
 pub fn open_day(tab: BrowserTab, day: Str) { tab.click(css("[role=tab]", showing: day)) }
 
 // The stars on each day's tab.
@@ -57,6 +64,14 @@ pub fn open_with(pointer: Pointer, width: Int = 1280, height: Int = 800) -> Brow
   tab = open_blank_tab()
   if pointer == :touch { tab.add_touch_screen() }
   tab.resize(width, height)
+  tab.visit("/")
+  tab
+}
+
+// The page, in a browser where an earlier version has saved this text.
+pub fn open_old_week(text: Str?) -> BrowserTab {
+  tab = open_blank_tab()
+  tab.store(:local, "diary", text)
   tab.visit("/")
   tab
 }

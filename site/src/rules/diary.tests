@@ -1,5 +1,6 @@
 import ./examples { choose, solution }
 import ./flight
+import ./old_weeks { old_text }
 
 fn play(edit diary: Diary, day: Day, launches: [Setup]) {
   for launch in launches { expect diary.launch(day, launch) }
@@ -48,12 +49,6 @@ test "whatever has been played reads back from its saved text" (steps: Steps) {
 
     expect json.decode<Diary>(json.encode(diary)) == diary
   }
-}
-
-// A diary as it was saved before fetching had a cost.
-pub fn old_text(day: Day, launches: List<Setup>, best: Int? = none) -> Text {
-  entry = "\{\"launches\":{json.encode(launches)},\"best\":{json.encode(best)}}"
-  "\{\"entries\":\{\"{day.name}\":{entry}},\"latest_day\":\"{day.name}\"}"
 }
 
 type Launches = List<Setup> where it.size <= 5

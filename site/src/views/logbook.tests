@@ -1,15 +1,12 @@
-import json
 import test_tabs { BrowserTab, css, open_tab, wait }
 import ../helpers {
-  allowance, confirm_start_over, estimated, fly, notebook, open_day, set_up, winds_listed,
+  allowance, column, confirm_start_over, estimated, fly, notebook, open_day, set_up, winds_listed,
 }
+import ../rules/examples { choose, low }
+import ../rules/old_weeks { old_text }
 import ../rules/setup { Setup }
 
 with test_tabs
-
-fn column(tab: BrowserTab, number: Int) -> List<Text> {
-  tab.texts(css(".logbook tbody td:nth-child({number})"))
-}
 
 test "a flight is written down when it lands, and the flights can be sorted" {
   tab = open_tab("/")
@@ -29,10 +26,10 @@ test "a flight is written down when it lands, and the flights can be sorted" {
     "Lost 20 and 30 m over the fence",
     "Watch",
   ]
-  expect column(tab, 1) == ["1", "2"] and tab.is_disabled("Watch flight 1")
+  expect column(tab, "Flight") == ["1", "2"] and tab.is_disabled("Watch flight 1")
   tab.click("Skip to the landing")
   tab.click("Peak")
-  expect column(tab, 6) == ["6.7 m", "6.7 m", "37.7 m"]
+  expect column(tab, "Peak") == ["6.7 m", "6.7 m", "37.7 m"]
 }
 
 test "the Strokes column adds the fetching just past the fence, and sorts by the total" {
@@ -45,10 +42,10 @@ test "the Strokes column adds the fetching just past the fence, and sorts by the
     expect allowance(tab) == "{left} of 130 strokes left"
   }
 
-  expect column(tab, 3) == ["13", "13 + 10", "20"]
-  expect column(tab, 8) == ["25 m right", "26 m right", "2 m right"]
+  expect column(tab, "Strokes") == ["13", "13 + 10", "20"]
+  expect column(tab, "Landed") == ["25 m right", "26 m right", "2 m right"]
   tab.click("Strokes")
-  expect column(tab, 1) == ["1", "3", "2"]
+  expect column(tab, "Flight") == ["1", "3", "2"]
 }
 
 test "watching a flight again costs nothing, and the graphs stay with it until the next launch" {
@@ -82,23 +79,18 @@ test "what was expected outlasts later flights and a reload, and goes with a fre
   if each(true, false) {
     open_day(tab, "Tuesday")
     fly(tab, 600, 13, 0, 25)
-    expect column(tab, 7) == ["12 m right"] and column(tab, 8) == ["16 m right"]
+    expect column(tab, "Expected") == ["12 m right"] and column(tab, "Landed") == ["16 m right"]
     expect tab.texts(css(".report li")) == ["The logger ran between 22.5 m and 5.2 m."]
     fly(tab, 800, 20, -17, 32)
   } else {
     // This is how those launches were saved before there were estimates.
-    launches = `{"water":600,"strokes":13,"tilt":0,"timer":25},{"water":800,"strokes":20,"tilt":-17,"timer":32}`
-    tab.store(
-      :local,
-      "diary",
-      `{"entries":{"tuesday":{"launches":[` + launches + `]}},"latest_day":"tuesday"}`,
-    )
+    tab.store(:local, "diary", old_text(:tuesday, [low, choose(800, 20, -17, 32)], form: :no_best))
   }
 
   tab.reload()
   expect tab.texts(css(".logbook th"))[6..8] == ["Expected", "Landed"]
-  expect column(tab, 7) == ["12 m right", "at the stand"]
-  expect column(tab, 8) == ["16 m right", "2 m right"]
+  expect column(tab, "Expected") == ["12 m right", "at the stand"]
+  expect column(tab, "Landed") == ["16 m right", "2 m right"]
   expect winds_listed(tab) == [
     "Wind at the ground: 2.4 m/s to the right",
     "Wind at 10 m: 3.4 m/s to the right",
@@ -120,7 +112,8 @@ test "an estimate that bridged unread heights is written down as it was given" {
   set_up(tab, 600, 13, 0, 25)
   expect estimated(tab) == ["Should land 5 m left", "The wind at 10 m hasn't been read."]
   fly(tab, 600, 13, 0, 25)
-  expect column(tab, 7) == ["at the stand", "5 m left"] and column(tab, 8)[1] == "2 m left"
+  expect column(tab, "Expected") == ["at the stand", "5 m left"]
+    and column(tab, "Landed")[1] == "2 m left"
 }
 
 test "the longest logbook there can be opens, and takes its last launch" {
@@ -128,9 +121,9 @@ test "the longest logbook there can be opens, and takes its last launch" {
   launches =
     List.filled_by(229, i => Setup { water: 50 + i % 32 * 50, strokes: 1, tilt: i / 32, timer: 20 })
   tab = open_tab("/")
-  tab.store(:local, "diary", `{"entries":{"friday":{"launches":` + json.encode(launches) + "}}}")
+  tab.store(:local, "diary", old_text(:friday, launches, form: :only_launches))
   open_day(tab, "Friday")
   fly(tab, 0, 1, 0, 20)
   expect allowance(tab) == "0 of 230 strokes left" and estimated(tab) == ["Will land at the stand"]
-  expect column(tab, 7)[0] == "at the stand"
+  expect column(tab, "Expected")[0] == "at the stand"
 }

@@ -1,5 +1,5 @@
 import test_tabs { BrowserTab, css, open_tab, wait }
-import ../helpers { Pointer, allowance, fly, notebook, open_day, open_with, set_up }
+import ../helpers { Pointer, allowance, column, fly, notebook, open_day, open_with, set_up }
 
 with test_tabs
 
@@ -81,7 +81,7 @@ test "a rocket whose path meets the ground 4 cm past the fence loses its reading
 
   fly(tab, 150, 23, 27, 11)
   expect heading(tab) == "Brought back 10 m" and notebook(tab) == "13.0 °C at 10 m"
-  expect tab.texts(css(".logbook tbody td:nth-child(8)")) == ["26 m right", "25 m right"]
+  expect column(tab, "Landed") == ["26 m right", "25 m right"]
 }
 
 test "a landing far from its estimate is remarked on, whenever that flight is on show" {
@@ -145,7 +145,7 @@ test "the report and the logbook give what fetching really took, when few stroke
     "0 strokes can't reach 40 m. Start over to finish the day.",
     "It landed 8 m past the right fence{cost}. Tilt more to the left.",
   ]
-  expect tab.texts(css(".logbook tbody td:nth-child(3)"))[3] == strokes
+  expect column(tab, "Strokes")[3] == strokes
 }
 
 test "each day's briefing ends with the cost of fetching, and needs no scrolling at any width" {
