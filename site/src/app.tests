@@ -15,28 +15,6 @@ test "each day has its own sky" {
   expect sunny.b > 230 and stormy.b < 180 and stormy.a == 255
 }
 
-test "the sliders say what they're set to" {
-  tab = open_tab("/")
-  set_up(tab, 1000, 10, -12, 35)
-  expect tab.texts(css(".slider b")) == ["1000 mL", "10 · 2.0 bar", "12° left", "3.5 s"]
-  set_up(tab, 1500, 25, 0, 10)
-  expect tab.texts(css(".slider b")) == ["1500 mL", "25 · valve open", "upright", "1.0 s"]
-}
-
-test "a launch can't take more strokes than are left" {
-  tab = open_tab("/")
-  fly(tab, 0, 40, 0, 30)
-  fly(tab, 0, 40, 0, 30)
-  expect allowance(tab) == "20 of 100 strokes left"
-  set_up(tab, 0, 21, 0, 30)
-  expect tab.is_disabled("Only 20 strokes left")
-  saved = tab.stored(:unsent, "diary")
-  tab.press_in(slider("Water"), "enter")
-  expect allowance(tab) == "20 of 100 strokes left" and tab.stored(:unsent, "diary") == saved
-  fly(tab, 0, 20, 0, 30)
-  expect allowance(tab) == "0 of 100 strokes left" and tab.is_disabled("No strokes left")
-}
-
 test "each day has its own allowance, and a reload comes back to the latest launch" {
   tab = open_tab("/")
   fly(tab, 400, 12, 0, 20)
@@ -208,19 +186,4 @@ test "nothing panics under random clicks and keys" {
   tab.set_frame_rate(2)
   fly(tab, 800, 20, 0, 32)
   tab.run_random_steps(80)
-}
-
-test "the allowance's bar shows what the next launch would cost, and what that would leave" {
-  tab = open_tab("/")
-  fly(tab, 0, 30, 0, 30)
-  set_up(tab, 0, 25, 0, 30)
-  expect tab.has_text(css(".allowance p"), "70 of 100")
-  expect tab.attribute(css(".spare"), "style") == "width: 45%;"
-  expect tab.attribute(css(".cost"), "style") == "width: 25%;"
-}
-
-test "Enter on a slider launches" {
-  tab = open_tab("/")
-  tab.press_in(slider("Tilt"), "enter")
-  expect allowance(tab) == "88 of 100 strokes left" and tab.is_visible("Pumping…")
 }

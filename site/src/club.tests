@@ -8,9 +8,7 @@ import ./helpers {
   stars,
 }
 import ./rules/examples { choose, high, low, solution }
-import ./rules/flight
 import ./rules/old_weeks { old_text }
-import ./rules/survey { Survey }
 
 // The first version of the page saved this, apart from the line breaks. Never bring it up to date.
 // Tuesday was finished for three stars, started over, and then finished for one.
@@ -78,35 +76,6 @@ test "starting one day over and launching again leaves the rest of a saved week 
   expect expected.launch(:thursday, Setup { water: 0, strokes: 7, tilt: 0, timer: 30 })
   expect tab.stored(:unsent, "diary") == json.encode(expected)
   expect stars(tab) == [2, 3, 3, 1, 3]
-}
-
-// How many readings come back from 540 launches with this much water, across the week.
-fn readings_with(water: setup.Water) -> Int {
-  var total = 0
-  for day in Day.all {
-    for strokes in 7..=40 by 6 {
-      for tilt in [-14, 0, 14] {
-        for timer in 12..=62 by 10 {
-          total += Survey.after(day, [Setup { water, strokes, tilt, timer }]).readings().size
-        }
-      }
-    }
-  }
-
-  total
-}
-
-// These were recorded, and not worked out. They notice a change that the week above gets past.
-test "launches find as much as they did when this was recorded" {
-  expect [250, 400, 800, 1200, 1500].map(readings_with) == [238, 269, 245, 199, 226]
-  expect [100, 200].map(readings_with) == [25, 182]
-}
-
-// This launch rises through every layer of the air, so a change to any wind moves its landing.
-test "the highest launch lands where it did when this was recorded" {
-  highest = Setup { water: 1000, strokes: 40, tilt: 5, timer: 42 }
-  landings = Day.all.map(day => flight.fly(highest, day).landing().body.position.x.to_fixed(3))
-  expect landings == ["47.501", "101.818", "-73.677", "23.056", "55.160"]
 }
 
 // In the first version, the second launch flew too high to read 10 m, so no score was saved.

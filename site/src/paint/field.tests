@@ -172,7 +172,7 @@ test "a landed flight is all in the picture, at the usual scale if that has room
   check_picture(choice, day, F64(width), F64(height))
 }
 
-test "that holds for the highest flights and the farthest, on each shape of screen" {
+test "the highest flights and the farthest are all in the picture, on each shape of screen" {
   day = each(Day.all)
   for (width, height) in [(304.0, 300.0), (374.0, 368.0), (476.0, 562.0), (644.0, 416.0)] {
     for tilt in -setup.max_tilt..=setup.max_tilt by 5 {

@@ -15,7 +15,7 @@ test "no launch goes above the ceiling for its strokes" (choice: Setup, day: Day
 
 // Generated launches seldom come close to the ceiling. A slight tilt does, and so does a steep one
 // that lets a weak thrust slide the rocket up its rail.
-test "nor does the best launch with those strokes or fewer" {
+test "the best launch with some strokes or fewer stays under their ceiling" {
   set_time_limit(2m)
   day = each(Day.all)
   var highest = 0.0

@@ -102,7 +102,7 @@ test "the estimate matches a plain model, and a certain one is the very landing"
 }
 
 // Generated launches seldom bring back the lowest heights, or peak just beside a line.
-test "that holds with each part of a day's readings, for peaks on both sides of every line" {
+test "the estimate matches a plain model on a partly read day, for peaks on both sides of each line" {
   set_time_limit(2m)
   day = each(Day.all)
   all = solution(day)

@@ -128,7 +128,7 @@ test "off the rail, only thrust, gravity and the air move the rocket" (choice: S
 }
 
 // Generated launches seldom land near the stand, and some tilt here does on every day.
-test "that holds wherever it lands" {
+test "only thrust, gravity and the air move the rocket at every tilt, wherever it lands" {
   day = each(Day.all)
   for (water, strokes, timer) in [(400, 12, 20), (800, 20, 32), (1500, 11, 17), (1000, 40, 68)] {
     for tilt in -setup.max_tilt..=setup.max_tilt {
@@ -207,7 +207,7 @@ test "a rocket lands where its path meets the ground, and that decides its readi
 }
 
 // Generated launches seldom land within a step of the fence.
-test "that holds just inside the fence, and just outside it" {
+test "a rocket lands where its path meets the ground, just inside the fence and just outside it" {
   day = each(Day.all)
   var distances = List<F64>()
   for strokes in 8..=setup.max_strokes {

@@ -56,7 +56,7 @@ test "a rocket isn't pushed past 40 m by water that has already gone" {
   expect heights(Survey.after(:monday, [Setup { ..launch, strokes: 36 }])) == [30, 40]
 }
 
-test "nor past 60 m, with a larger fill" {
+test "a larger fill isn't pushed past 60 m by water that has already gone" {
   survey = Survey.after(:thursday, [Setup { water: 500, strokes: 37, tilt: 0, timer: 27 }])
   expect survey.attempts[0].flight.peak().height() < 60.0 and heights(survey) == [50]
 }

@@ -97,7 +97,7 @@ test "a landing far from its estimate is remarked on, whenever that flight is on
   expect tab.texts(css(".report li")) == first
 }
 
-test "that remark takes the place of none of the other three" {
+test "the remark on a missed estimate takes the place of none of the three on the flight" {
   tab = open_tab("/")
   open_day(tab, "Wednesday")
   fly(tab, 1300, 40, 0, 40)
