@@ -202,7 +202,8 @@ test "a timer isn't advised if the slider doesn't go that low" {
     == "It peaked at 0.6 s, before the earliest timer, and needs to fly higher."
 }
 
-test "more water isn't advised if an early parachute would waste it" {
+// With a late timer it would reach 54 m, and the best fill 58 m.
+test "a fill that's near the best gets no advice, even when the parachute opens early" {
   launch = Setup { water: 850, strokes: 28, tilt: -21, timer: 10 }
   expect peak(Setup { ..launch, water: 900 }, :monday) < peak(launch, :monday)
   expect follow(launch, :monday) == [:later_timer]

@@ -9,6 +9,19 @@ test "the water is only faulted when another amount would do much better" {
   expect balance_of(1600) == :too_much_water
 }
 
+// Both fills are far from the best, so only flying the next notch can tell them apart.
+test "a change of water isn't advised if its first notch would fly lower" {
+  full = Setup { water: 1600, strokes: 9, tilt: 0, timer: 10 }
+  (water, height) = best_water(full, :monday)
+  expect water == 550 and height.to_fixed(1) == "11.8"
+  expect height > free_peak(full, :monday) * worthwhile_gain
+  expect [1600, 1550, 1500, 1450].map(it => peak(Setup { ..full, water: it }, :monday).to_fixed(2))
+    == ["1.61", "1.59", "1.58", "1.60"]
+
+  expect balance(full, :monday) == :about_right
+  expect balance(Setup { ..full, water: 1500 }, :monday) == :too_much_water
+}
+
 test "no launch goes above the ceiling for its strokes" (choice: Setup, day: Day) {
   expect free_peak(choice, day) <= ceiling(choice.strokes, day)
 }
