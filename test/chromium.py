@@ -104,11 +104,11 @@ class Browser:
     def texts(self, selector):
         return self.run(f"[...document.querySelectorAll({selector!r})].map(it => it.textContent)")
 
-    def set_theme(self, scheme, forced_colors):
+    def set_theme(self, scheme, forced_colors, motion="reduce"):
         features = {
             "prefers-color-scheme": scheme,
             "forced-colors": forced_colors,
-            "prefers-reduced-motion": "reduce",  # Nothing is caught halfway through appearing.
+            "prefers-reduced-motion": motion,  # If reduced, nothing is caught halfway through appearing.
         }
         self.send(
             "Emulation.setEmulatedMedia",

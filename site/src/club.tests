@@ -5,7 +5,7 @@ import random
 import test_tabs { BrowserTab, TabStorageArea, css, open_blank_tab, open_tab, role, wait }
 import ./helpers {
   allowance, column, confirm_start_over, fly, fly_solution, notebook, open_day, open_old_week,
-  stars,
+  set_up, sliders, stars,
 }
 import ./rules/examples { choose, high, low, solution }
 import ./rules/old_weeks { old_text }
@@ -232,4 +232,64 @@ test "whatever is played, in a new week or an old one, is all there after a kill
     expect tab.count(css(".logbook tbody button")) == flown.attempts.size
     expect flown.is_complete() or allowance(tab).starts_with("{flown.strokes_left} of")
   }
+}
+
+test "the sliders go to a day's latest launch when the day changes, and only then" with test_tabs {
+  tab = open_tab("/")
+  fly(tab, 800, 20, 0, 32)
+  set_up(tab, 1000, 30, 5, 40)
+  open_day(tab, "Monday")
+  expect sliders(tab) == [1000, 30, 5, 40]
+  open_day(tab, "Tuesday")
+  expect sliders(tab) == [400, 12, 0, 20]
+  open_day(tab, "Monday")
+  expect sliders(tab) == [800, 20, 0, 32]
+}
+
+test "starting over in mid-air keeps that flight's stars, and the sliders stay until a reload"
+    with test_tabs {
+  tab = open_tab("/")
+  fly(tab, 800, 20, 0, 32)
+  set_up(tab, 600, 13, 0, 25)
+  tab.click("Launch")
+  wait(2s)
+  tab.click("Start over")
+  expect tab.is_visible("Start Monday over?")
+  expect tab.is_visible(
+    "You'll get all 100 strokes back, and lose the day's flights and readings. Any stars stay."
+  )
+  tab.click(css("dialog .danger"))
+
+  for setup in [[600, 13, 0, 25], [400, 12, 0, 20]] {
+    expect column(tab, "Water") == [] and allowance(tab) == "100 of 100 strokes left"
+    expect stars(tab) == [3, 0, 0, 0, 0] and sliders(tab) == setup
+    tab.reload()
+  }
+}
+
+test "another tab's start over stops a flight that's in the air" with test_tabs {
+  (first, second) = (open_tab("/"), open_tab("/"))
+  fly(first, 800, 20, 0, 32)
+  set_up(first, 400, 12, 0, 20)
+  first.click("Launch")
+  wait(2s)
+  expect first.is_disabled("Stand clear!")
+  confirm_start_over(second)
+  expect first.is_visible("Monday: Sunshine") and column(first, "Water") == []
+  expect allowance(first) == "100 of 100 strokes left" and first.is_enabled("Launch")
+  expect not first.is_visible("Skip to the landing")
+}
+
+test "once a week is carried over, its old text is neither changed nor read" with test_tabs {
+  earlier = old_text(:monday, [high])
+  tab = open_old_week(earlier)
+  fly(tab, 400, 12, 0, 20)
+  expect tab.stored(:local, "diary") == earlier
+
+  tab.store(:local, "diary", old_text(:friday, [high]))
+  tab.reload()
+  expect tab.is_visible("Monday's logbook") and column(tab, "Water") == ["800 mL", "400 mL"]
+  expect allowance(tab) == "68 of 100 strokes left"
+  open_day(tab, "Friday")
+  expect column(tab, "Water") == [] and allowance(tab) == "230 of 230 strokes left"
 }

@@ -28,6 +28,13 @@ pub fn confirm_start_over(tab: BrowserTab, button: Str = "Start over") {
   tab.click(css("dialog .danger"))
 }
 
+// What the four sliders are set to, in the units that `set_up` takes.
+pub fn sliders(tab: BrowserTab) -> List<Int> {
+  ["Water", "Pump strokes", "Tilt", "Parachute timer"].map(
+    name => tab.value(slider(name)).to_int() else panic("a slider holds a number")
+  )
+}
+
 pub fn allowance(tab: BrowserTab) -> Text { tab.texts(css(".allowance p")).join("") }
 
 pub fn estimated(tab: BrowserTab) -> List<Text> { tab.texts(css(".estimate > *")) }

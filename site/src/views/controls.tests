@@ -40,6 +40,16 @@ test "the allowance's bar shows what the next launch would cost, and what that w
   expect tab.attribute(css(".cost"), "style") == "width: 25%;"
 }
 
+test "a launch that needs more than is left stripes the whole bar, and still has its estimate" {
+  tab = open_tab("/")
+  for _ in 0..2 { fly(tab, 0, 40, 0, 30) }
+  set_up(tab, 800, 21, 0, 32)
+  expect tab.is_disabled("Only 20 strokes left")
+  expect tab.attribute(css(".spare"), "style") == "width: 0%;"
+  expect tab.attribute(css(".cost"), "style") == "width: 20%;"
+  expect estimated(tab) == ["Should land 7 m right", unread_10]
+}
+
 test "Enter on a slider launches" {
   tab = open_tab("/")
   tab.press_in(slider("Tilt"), "enter")

@@ -106,6 +106,25 @@ test "the remark on a missed estimate takes the place of none of the three on th
   expect said[3].starts_with("It was expected to land at the stand")
 }
 
+test "the longest report has the warning, three remarks on the flight and the missed estimate" {
+  tab = open_tab("/")
+  open_day(tab, "Wednesday")
+  for (water, strokes) in [(1000, 27), (1000, 27), (0, 22), (1300, 40)] {
+    fly(tab, water, strokes, 0, 40)
+  }
+
+  // The safety valve opened too, but that would be a fourth remark on the flight.
+  expect heading(tab) == "Lost 60 m over the fence"
+  expect tab.texts(css(".report li")) == [
+    "4 strokes can't reach 60 m. Start over to finish the day.",
+    "It landed 36 m past the left fence, and fetching it cost 10 strokes. Tilt more to the right.",
+    "The logger ran between 69.5 m and 52.4 m.",
+    "With less water, the same strokes would fly higher.",
+    "It was expected to land at the stand, but some of the wind was a guess.",
+  ]
+  expect tab.texts(css(".report .danger")) == tab.texts(css(".report li"))[..1]
+}
+
 test "the remark on the fence gives the cost of fetching, and the others are as they were" {
   tab = open_tab("/")
   open_day(tab, "Wednesday")
