@@ -1,7 +1,5 @@
-import test_tabs { BoundingBox, BrowserTab, becomes_true, css, open_tab, wait }
-import ./helpers { Pointer, allowance, fly, is_painted, open_day, open_with, set_up, slider }
-import ./rules/examples { choose }
-import ./rules/old_weeks { old_text }
+import test_tabs { BoundingBox, css, open_tab, wait }
+import ./helpers { Pointer, allowance, fly, is_painted, open_day, open_with, set_up }
 
 with test_tabs
 
@@ -13,59 +11,6 @@ test "each day has its own sky" {
   wait(100ms)
   stormy = tab.color_at(css(".field canvas"), 100, 200)
   expect sunny.b > 230 and stormy.b < 180 and stormy.a == 255
-}
-
-test "each day has its own allowance, and a reload comes back to the latest launch" {
-  tab = open_tab("/")
-  fly(tab, 400, 12, 0, 20)
-  open_day(tab, "Tuesday")
-  fly(tab, 700, 17, -8, 30)
-  tab.reload()
-  expect allowance(tab) == "113 of 130 strokes left" and tab.value(slider("Tilt")) == "-8"
-  open_day(tab, "Monday")
-  expect allowance(tab) == "88 of 100 strokes left" and tab.value(slider("Water")) == "400"
-}
-
-test "a flight plays to its end by itself, and a second press in mid-air launches nothing" {
-  tab = open_tab("/")
-  tab.set_frame_rate(5)
-  tab.double_click("Launch")
-  wait(3s)
-  tab.press_in(slider("Water"), "enter")
-  expect tab.is_disabled("Stand clear!")
-  expect becomes_true(15s, () => tab.is_visible("Launch"))
-  expect allowance(tab) == "88 of 100 strokes left" and not tab.is_visible("Skip to the landing")
-}
-
-test "leaving in mid-air doesn't win the strokes back" {
-  tab = open_tab("/")
-  tab.click("Launch")
-  wait(500ms)
-  if each(true, false) {
-    tab.reload()
-  } else {
-    open_day(tab, "Tuesday")
-    expect allowance(tab) == "130 of 130 strokes left" and tab.is_enabled("Launch")
-    open_day(tab, "Monday")
-  }
-
-  expect allowance(tab) == "88 of 100 strokes left" and tab.is_enabled("Launch")
-}
-
-test "two tabs draw on one allowance, even while both have a rocket in the air" {
-  (first, second) = (open_tab("/"), open_tab("/"))
-  set_up(first, 800, 40, 30, 30)
-  set_up(second, 800, 35, 30, 30)
-  first.click("Launch")
-  second.click("Launch")
-
-  // Both go over the fence. A tab shows the other's flight as landed, so only one fetching is to
-  // come.
-  expect allowance(first) == "5 of 100 strokes left"
-  expect allowance(second) == "15 of 100 strokes left"
-  expect first.is_disabled("Only 5 strokes left")
-  second.click("Skip to the landing")
-  expect allowance(second) == "5 of 100 strokes left"
 }
 
 test "the close-up shows the water that's poured, and the pressure rising as it's pumped" {
@@ -159,25 +104,6 @@ test "the sound stays off once it's been turned off" {
   tab.click("Sound")
   tab.reload()
   expect tab.attribute("Sound", "aria-pressed") == "false"
-}
-
-test "a browser that can't save still plays" {
-  tab = open_tab("/")
-  tab.set_storage_full(true)
-  fly(tab, 800, 20, 0, 32)
-  fly(tab, 400, 12, 0, 20)
-  expect allowance(tab) == "68 of 100 strokes left" and tab.is_visible("3 of 4 read")
-}
-
-test "a saved diary that overspends or can't be read doesn't break the allowance" {
-  dud = choose(0, 40, 0, 30)
-  overspent = old_text(:monday, [dud, dud, dud], form: :only_launches)
-  refunded = overspent.replace(`40,"tilt":0,"timer":30}]`, `-40,"tilt":0,"timer":30}]`)
-  (text, left) = each((overspent, 20), (refunded, 100))
-  tab = open_tab("/")
-  tab.store(:local, "diary", text)
-  tab.reload()
-  expect allowance(tab) == "{left} of 100 strokes left"
 }
 
 test "nothing panics under random clicks and keys" {

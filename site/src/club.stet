@@ -1,5 +1,4 @@
-// The page's state: the day, the diary, the next launch and the flight that's on show.
-import storage
+// What's on show: the day, the next launch, and the flight that's playing or being looked at.
 import widgets/dialog
 import ./paint/pose { Pose }
 import ./rules/diary { Diary }
@@ -8,6 +7,7 @@ import ./rules/noises
 import ./rules/playback { Cue }
 import ./rules/setup { Setup }
 import ./rules/weather { Day }
+import ./saving
 import ./sound
 
 // This brings back a reading on Monday, and leaves plenty to improve on.
@@ -16,26 +16,20 @@ const first_setup = Setup { water: 400, strokes: 12, tilt: 0, timer: 20 }
 // A hidden tab gets no frames, so a longer gap than this counts as this long.
 const longest_frame_ms = 250.0
 
-// Earlier versions saved the week in :local, which a killed browser can undo. That's only read, and
-// stands in until the first save. After that it's stale, even if the later text can't be read.
-live old_week = storage.slot("diary", Diary(), on.outside_change: show_latest())
-var opened_on_old_week = Storage.get(:unsent, "diary") is none
-
-live saved = storage.slot(
-  "diary",
-  if @opened_on_old_week { @old_week.value } else { Diary() },
-  area: :unsent,
-  on.outside_change: take_outside_change(),
+// After a kill, the page goes where it would have opened if it had had the whole diary at first.
+live saved = saving.saved_diary(
+  on.outside_change: show_latest(),
+  on.recovery: @plan = as_left(@saved.value.latest_day),
 )
 
-pub live is_diary_unreadable =
-  @saved.is_unreadable or (@saved.found is none and @old_week.is_unreadable)
+pub live is_diary_unreadable = @saved.is_unreadable
 
-// Nothing has happened yet that could change the diary, apart from its coming back after a kill.
-var is_just_opened = true
+// The day that's open, and the launch that's on the sliders.
+data Plan { day: Day, next: Setup }
 
-pub var day = @saved.value.latest_day
-pub var next = latest_setup(@saved.value.latest_day)
+var plan = as_left(@saved.value.latest_day)
+pub live day = @plan.day
+pub live next = @plan.next
 
 // A launch is saved at once, so that leaving in mid-air can't win its strokes back. Until the
 // rocket lands, the page goes on showing the readings and the stars from this earlier diary.
@@ -89,18 +83,20 @@ pub live pose = match (@shown, @cue) {
   else => Pose.waiting(@next)
 }
 
-fn latest_setup(of: Day) -> Setup { @saved.value.entry(of).launches.last() else first_setup }
+// A day opens with the sliders at its latest launch.
+fn as_left(day: Day) -> Plan {
+  Plan { day, next: @saved.value.entry(day).launches.last() else first_setup }
+}
 
 pub fn choose_day(chosen: Day) {
   if chosen == @day { return }
   show_latest()
-  @day = chosen
-  @next = latest_setup(chosen)
+  @plan = as_left(chosen)
 }
 
 // The stand comes back into view, so that the change can be seen.
 pub fn adjust(setup: Setup) {
-  @next = setup
+  @plan.next = setup
   @inspected_ms = none
 }
 
@@ -108,8 +104,8 @@ pub fn inspect(ms: Int?) { @inspected_ms = ms }
 
 pub fn launch() {
   if @is_in_air { return }
-  (today, setup, before) = (@day, @next, @saved.value)
-  if not @saved.change(it => it.launch(today, setup)) { return }
+  before = @saved.value
+  if not @saved.launch(@day, @next) { return }
   show_latest()
   @before_launch = before
   play()
@@ -138,7 +134,7 @@ pub action ask_to_start_over() {
 
 pub fn start_over(today: Day) {
   show_latest()
-  @saved.change(it => it.start_over(today))
+  @saved.start_over(today)
 }
 
 action play() {
@@ -170,24 +166,6 @@ pub fn end_show() {
 fn show_latest() {
   end_show()
   @picked = none
-}
-
-task notice_first_event {
-  await Window.wait_for(["click", "input", "keydown", "storage", "visibilitychange"])
-  @is_just_opened = false
-}
-
-// What a kill took comes back a moment after the page opens, which then goes to the latest launch
-// as it would have at first. Another tab's save moves nothing, so this waits to hear of one.
-action take_outside_change() {
-  restart if running
-
-  show_latest()
-  await sleep(1ms)
-  if @is_just_opened {
-    @day = @saved.value.latest_day
-    @next = latest_setup(@day)
-  }
 }
 
 task blow {

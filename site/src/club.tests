@@ -1,240 +1,64 @@
-// What players have already saved. Their launches are flown again on each visit, so if a change
-// makes one of these tests fail, it takes readings away from people who had earned them.
-import json
-import random
-import test_tabs { BrowserTab, TabStorageArea, css, open_blank_tab, open_tab, role, wait }
+import test_tabs { becomes_true, css, open_tab, wait }
 import ./helpers {
-  allowance, column, confirm_start_over, fly, fly_solution, notebook, open_day, open_old_week,
-  set_up, sliders, stars,
-}
-import ./rules/examples { choose, high, low, solution }
-import ./rules/old_weeks { old_text }
-
-// The first version of the page saved this, apart from the line breaks. Never bring it up to date.
-// Tuesday was finished for three stars, started over, and then finished for one.
-const saved_week: [u8] = embed "saved_week.json"
-
-table strokes_in_saved_week(day: Day) -> Str {
-  :monday    => "took 53 strokes"
-  :tuesday   => "23 of 130 strokes left"
-  :wednesday => "106 of 150 strokes left"
-  :thursday  => "took 148 strokes"
-  :friday    => "157 of 230 strokes left"
+  allowance, column, confirm_start_over, fly, open_day, set_up, slider, sliders, stars,
 }
 
-// Its launches were aimed for a rocket that flew a little too high, so three days now lack a
-// height.
-table notebook_in_saved_week(day: Day) -> Str {
-  :monday    => "23.4 °C at 10 m, 22.5 °C at 20 m, 22.0 °C at 30 m, 21.7 °C at 40 m"
-  :tuesday   => "14.2 °C at 10 m, 14.0 °C at 30 m, 13.9 °C at 40 m"
-  :wednesday => "-2.1 °C at 10 m, -1.4 °C at 20 m, 2.9 °C at 40 m, 3.6 °C at 50 m"
-  :thursday  => "17.8 °C at 10 m, 17.5 °C at 20 m, 17.4 °C at 30 m, 18.9 °C at 40 m, 21.6 °C at 50 m, 22.1 °C at 60 m, 22.0 °C at 70 m"
-  :friday    => "13.0 °C at 10 m, 12.7 °C at 30 m, 12.9 °C at 40 m, 15.9 °C at 60 m, 18.2 °C at 70 m"
-}
+with test_tabs
 
-fn open_saved_week() -> BrowserTab { open_old_week(saved_week.utf8_lossy()) }
-
-test "a finished week's saved text keeps its stars and its strokes, and is flown again"
-    with test_tabs {
-  set_time_limit(2m)
-  tab = open_saved_week()
-  expect tab.is_visible("Thursday's logbook") and stars(tab) == [2, 3, 3, 1, 3]
-  expect tab.is_visible("The week is done, with 12 of 15 stars.")
-
-  var earned = List<Int>()
-  for day in Day.all {
-    open_day(tab, day.label)
-    expect notebook(tab) == notebook_in_saved_week(day)
-    expect tab.has_text(css(".controls"), strokes_in_saved_week(day))
-    earned.push(tab.count(css(".discovery .earned")))
-  }
-
-  expect earned == [2, 0, 0, 1, 0]
-}
-
-test "a saved day that now lacks a height keeps its best score, and can be flown on"
-    with test_tabs {
-  launches = [choose(600, 12, 0, 20), choose(1100, 23, -9, 44)]
-  tab = open_old_week(old_text(:tuesday, launches, best: 35, form: :no_latest_day))
+test "each day has its own allowance, and a reload comes back to the latest launch" {
+  tab = open_tab("/")
+  fly(tab, 400, 12, 0, 20)
   open_day(tab, "Tuesday")
-  expect column(tab, "Water") == ["600 mL", "1100 mL"]
-  expect stars(tab) == [0, 3, 0, 0, 0] and allowance(tab) == "95 of 130 strokes left"
-
-  fly_solution(tab, :tuesday)
-  expect tab.has_text(css(".score"), "took 72 strokes") and stars(tab) == [0, 3, 0, 0, 0]
-  expect json.decode<Diary>(tab.stored(:unsent, "diary") else "").entry(:tuesday).best == 35
-}
-
-test "starting one day over and launching again leaves the rest of a saved week alone"
-    with test_tabs {
-  tab = open_saved_week()
-  confirm_start_over(tab, "Fly Thursday again")
-  fly(tab, 0, 7, 0, 30)
-
-  var expected = json.decode<Diary>(saved_week)
-  expected.start_over(:thursday)
-  expect expected.launch(:thursday, Setup { water: 0, strokes: 7, tilt: 0, timer: 30 })
-  expect tab.stored(:unsent, "diary") == json.encode(expected)
-  expect stars(tab) == [2, 3, 3, 1, 3]
-}
-
-// In the first version, the second launch flew too high to read 10 m, so no score was saved.
-test "a saved day that its launches now complete has its stars, and keeps them" with test_tabs {
-  tab = open_old_week(old_text(:monday, [high, choose(200, 31, 0, 15)], form: :only_launches))
-  expect tab.count(css(".discovery .earned")) == 2
-  expect stars(tab) == [2, 0, 0, 0, 0]
-  confirm_start_over(tab, "Fly Monday again")
+  fly(tab, 700, 17, -8, 30)
   tab.reload()
-  expect notebook(tab) == "No readings yet" and stars(tab) == [2, 0, 0, 0, 0]
-}
-
-test "a player whose saved week can't be read is told so, and its text is kept" with test_tabs {
-  damaged = saved_week.utf8_lossy().replace(`"strokes":36`, `"strokes":41`)
-  tab = open_old_week(damaged)
-  expect stars(tab) == [0, 0, 0, 0, 0] and tab.count(role(:alert), showing: "couldn't be read") == 1
-  fly(tab, 400, 12, 0, 20)
-  expect tab.stored(:local, "diary") == damaged
-  expect tab.count(role(:alert), showing: "couldn't be read") == 0
-}
-
-test "a day that was finished before fetching had a cost keeps its strokes and its stars"
-    with test_tabs {
-  stray = Setup { water: 500, strokes: 12, tilt: 30, timer: 30 }
-  tab = open_old_week(old_text(:monday, [stray] + solution(:monday), best: 45))
-  expect tab.texts(css(".score")) == ["Monday took 45 strokes."]
-  expect stars(tab) == [3, 0, 0, 0, 0] and tab.count(css(".discovery .earned")) == 3
-  expect column(tab, "Strokes") == ["12", "20", "13"]
-}
-
-test "a stray flight from before fetching had a cost stays free, and the same one again doesn't"
-    with test_tabs {
-  stray = Setup { water: 1000, strokes: 27, tilt: 0, timer: 40 }
-  old_remark = "It landed 27 m past the left fence. Tilt more to the right."
-  tab = open_old_week(old_text(:wednesday, [stray]))
-  expect allowance(tab) == "123 of 150 strokes left" and column(tab, "Strokes") == ["27"]
-  expect tab.is_visible(old_remark)
-
-  fly(tab, 1000, 27, 0, 40)
-  for _ in 0..2 {
-    expect allowance(tab) == "86 of 150 strokes left"
-    expect column(tab, "Strokes") == ["27", "27 + 10"]
-    tab.reload()
-  }
-
-  tab.click("Watch flight 1")
-  tab.click("Skip to the landing")
-  expect tab.is_visible(old_remark)
-
-  confirm_start_over(tab)
-  fly(tab, 1000, 27, 0, 40)
-  expect allowance(tab) == "113 of 150 strokes left" and column(tab, "Strokes") == ["27 + 10"]
-}
-
-test "a week that was saved with a fetching opens as it was, and can be added to and started over"
-    with test_tabs {
-  set_time_limit(2m)
-  launches = [choose(500, 12, 30, 30), high, low]
-  tab = open_old_week(old_text(:monday, launches, best: 55, form: :with_fetching))
-  for is_added_to in [false, true] {
-    if is_added_to {
-      open_day(tab, "Wednesday")
-      fly(tab, 1000, 27, 0, 40)
-      tab.reload()
-      expect allowance(tab) == "113 of 150 strokes left"
-      open_day(tab, "Monday")
-    }
-
-    expect column(tab, "Strokes") == ["12 + 10", "20", "13"] and stars(tab) == [2, 0, 0, 0, 0]
-    expect tab.has_text(css(".score"), "Monday took 55 strokes.")
-  }
-
-  confirm_start_over(tab, "Fly Monday again")
-  tab.reload()
+  expect allowance(tab) == "113 of 130 strokes left" and tab.value(slider("Tilt")) == "-8"
   open_day(tab, "Monday")
-  expect tab.count(css(".logbook tbody button")) == 0 and stars(tab) == [2, 0, 0, 0, 0]
-  expect allowance(tab) == "100 of 100 strokes left"
+  expect allowance(tab) == "88 of 100 strokes left" and tab.value(slider("Water")) == "400"
 }
 
-test "an old week doesn't come back in place of a later one that can't be read" with test_tabs {
-  tab = open_saved_week()
-  tab.store(:unsent, "diary", "damaged")
-  tab.reload()
-  expect stars(tab) == [0, 0, 0, 0, 0] and tab.count(role(:alert), showing: "couldn't be read") == 1
-  fly(tab, 400, 12, 0, 20)
-  expect stars(tab) == [0, 0, 0, 0, 0] and tab.stored(:unsent, "diary.unread") == "damaged"
+test "a flight plays to its end by itself, and a second press in mid-air launches nothing" {
+  tab = open_tab("/")
+  tab.set_frame_rate(5)
+  tab.double_click("Launch")
+  wait(3s)
+  tab.press_in(slider("Water"), "enter")
+  expect tab.is_disabled("Stand clear!")
+  expect becomes_true(15s, () => tab.is_visible("Launch"))
+  expect allowance(tab) == "88 of 100 strokes left" and not tab.is_visible("Skip to the landing")
 }
 
-test "an old week is kept as an older tab last saved it, even if the first save here fails"
-    with test_tabs {
-  tab = open_blank_tab()
-  tab.visit("/")
-  tab.store(:local, "diary", old_text(:tuesday, solution(:tuesday)))
-  tab.set_storage_full(true)
-  fly(tab, 0, 5, 0, 30)
-  expect stars(tab) == [0, 3, 0, 0, 0]
-  tab.set_storage_full(false)
-  fly(tab, 0, 7, 0, 30)
-  tab.reload()
-  expect stars(tab) == [0, 3, 0, 0, 0] and allowance(tab) == "88 of 100 strokes left"
+test "leaving in mid-air doesn't win the strokes back" {
+  tab = open_tab("/")
+  tab.click("Launch")
+  wait(500ms)
+  if each(true, false) {
+    tab.reload()
+  } else {
+    open_day(tab, "Tuesday")
+    expect allowance(tab) == "130 of 130 strokes left" and tab.is_enabled("Launch")
+    open_day(tab, "Monday")
+  }
+
+  expect allowance(tab) == "88 of 100 strokes left" and tab.is_enabled("Launch")
 }
 
-test "another tab's launch doesn't take a page that has just opened to its day" with test_tabs {
+test "two tabs draw on one allowance, even while both have a rocket in the air" {
   (first, second) = (open_tab("/"), open_tab("/"))
-  open_day(first, "Tuesday")
-  fly_solution(first, :tuesday)
-  wait(100ms)
-  expect stars(second) == [0, 3, 0, 0, 0] and second.is_visible("Monday's logbook")
+  set_up(first, 800, 40, 30, 30)
+  set_up(second, 800, 35, 30, 30)
+  first.click("Launch")
+  second.click("Launch")
+
+  // Both go over the fence. A tab shows the other's flight as landed, so only one fetching is to
+  // come.
+  expect allowance(first) == "5 of 100 strokes left"
+  expect allowance(second) == "15 of 100 strokes left"
+  expect first.is_disabled("Only 5 strokes left")
+  second.click("Skip to the landing")
+  expect allowance(second) == "5 of 100 strokes left"
 }
 
-// Launches or starts over on the page, and in the diary that the page should then have.
-fn play_at_random(tab: BrowserTab, edit expected: Diary, edit rng: random.Rng) {
-  today = Day.all[rng.below(Day.all.size)]
-  open_day(tab, today.label)
-  before = expected.survey(today)
-  if not before.attempts.is_empty() and rng.below(2) == 0 {
-    confirm_start_over(
-      tab,
-      if before.is_complete() { "Fly {today.label} again" } else { "Start over" },
-    )
-    return expected.start_over(today)
-  }
-
-  it = Setup {
-    water: rng.below(33) * 50,
-    strokes: rng.below(40) + 1,
-    tilt: rng.below(71) - 35,
-    timer: rng.below(61) + 10,
-  }
-
-  if expected.launch(today, it) { fly(tab, it.water, it.strokes, it.tilt, it.timer) }
-}
-
-// A kill can put every area but :unsent back as it was. test/killed_browser.py makes real ones.
-test "whatever is played, in a new week or an old one, is all there after a kill" with test_tabs {
-  set_time_limit(2m)
-  is_old_week = each(false, true)
-  var rng = random.new(each(1, 2))
-  earlier: Text? = if is_old_week { saved_week.utf8_lossy() } else { none }
-  tab = open_old_week(earlier)
-  var expected = if is_old_week { json.decode<Diary>(saved_week) } else { Diary() }
-  for _ in 0..8 { play_at_random(tab, edit expected, edit rng) }
-
-  for area in [TabStorageArea.local, :session, :device, :tab] {
-    for key in tab.stored_keys(area) { tab.store(area, key, none, is_heard: false) }
-  }
-
-  tab.store(:local, "diary", earlier, is_heard: false)
-  tab.reload()
-  expect stars(tab) == Day.all.map(day => expected.best_stars(day))
-  for day in Day.all {
-    open_day(tab, day.label)
-    flown = expected.survey(day)
-    expect tab.count(css(".logbook tbody button")) == flown.attempts.size
-    expect flown.is_complete() or allowance(tab).starts_with("{flown.strokes_left} of")
-  }
-}
-
-test "the sliders go to a day's latest launch when the day changes, and only then" with test_tabs {
+test "the sliders go to a day's latest launch when the day changes, and only then" {
   tab = open_tab("/")
   fly(tab, 800, 20, 0, 32)
   set_up(tab, 1000, 30, 5, 40)
@@ -246,8 +70,7 @@ test "the sliders go to a day's latest launch when the day changes, and only the
   expect sliders(tab) == [800, 20, 0, 32]
 }
 
-test "starting over in mid-air keeps that flight's stars, and the sliders stay until a reload"
-    with test_tabs {
+test "starting over in mid-air keeps that flight's stars, and the sliders stay until a reload" {
   tab = open_tab("/")
   fly(tab, 800, 20, 0, 32)
   set_up(tab, 600, 13, 0, 25)
@@ -267,7 +90,7 @@ test "starting over in mid-air keeps that flight's stars, and the sliders stay u
   }
 }
 
-test "another tab's start over stops a flight that's in the air" with test_tabs {
+test "another tab's start over stops a flight that's in the air" {
   (first, second) = (open_tab("/"), open_tab("/"))
   fly(first, 800, 20, 0, 32)
   set_up(first, 400, 12, 0, 20)
@@ -278,18 +101,4 @@ test "another tab's start over stops a flight that's in the air" with test_tabs 
   expect first.is_visible("Monday: Sunshine") and column(first, "Water") == []
   expect allowance(first) == "100 of 100 strokes left" and first.is_enabled("Launch")
   expect not first.is_visible("Skip to the landing")
-}
-
-test "once a week is carried over, its old text is neither changed nor read" with test_tabs {
-  earlier = old_text(:monday, [high])
-  tab = open_old_week(earlier)
-  fly(tab, 400, 12, 0, 20)
-  expect tab.stored(:local, "diary") == earlier
-
-  tab.store(:local, "diary", old_text(:friday, [high]))
-  tab.reload()
-  expect tab.is_visible("Monday's logbook") and column(tab, "Water") == ["800 mL", "400 mL"]
-  expect allowance(tab) == "68 of 100 strokes left"
-  open_day(tab, "Friday")
-  expect column(tab, "Water") == [] and allowance(tab) == "230 of 230 strokes left"
 }

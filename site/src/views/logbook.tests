@@ -1,4 +1,4 @@
-import test_tabs { BrowserTab, css, open_tab, wait }
+import test_tabs { css, open_tab, wait }
 import ../helpers {
   allowance, column, confirm_start_over, estimated, fly, notebook, open_day, set_up, winds_listed,
 }
