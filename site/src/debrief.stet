@@ -1,10 +1,11 @@
 // What the club makes of a flight, in words.
 import ./rules/bottle
 import ./rules/coach
+import ./rules/estimate
 import ./rules/flight { Flight }
 import ./rules/logger { Reading }
 import ./rules/setup
-import ./rules/survey { Attempt }
+import ./rules/survey { Attempt, Survey }
 import ./rules/weather { Day }
 import ./words
 
@@ -13,6 +14,10 @@ const fast_climb = 8.0
 
 // A landing that's more than this many meters from its estimate is worth a remark.
 const wide_miss = 5.0
+
+const most_on_flight = 3
+
+pub data Remark { key text: Text, is_warning: Bool = false }
 
 pub fn headline(attempt: Attempt) -> Text {
   flown = attempt.flight
@@ -32,8 +37,29 @@ pub fn headline(attempt: Attempt) -> Text {
   }
 }
 
-// The most useful remarks come first.
-pub fn remarks(attempt: Attempt, day: Day) -> List<Text> {
+// All that a player reads under the headline of one of the day's flights, in order. That's five
+// remarks at most: a warning about the day, three on the flight, and one on its estimate.
+pub fn remarks(notebook: Survey, index: Int) -> List<Remark> {
+  attempt = notebook.attempts[index]
+  var said = List<Remark>()
+  if on_reach(notebook) is some(text) { said.push(Remark { text, is_warning: true }) }
+
+  all = on_flight(attempt, notebook.day)
+  for text in all[..min(all.size, most_on_flight)] { said.push(Remark { text }) }
+
+  expected = estimate.at_launch(notebook, index).x
+  landed = attempt.flight.landing().body.position.x
+  if on_estimate(expected, landed) is some(text) { said.push(Remark { text }) }
+  said
+}
+
+fn on_reach(notebook: Survey) -> Text? {
+  height = try coach.out_of_reach(notebook)
+  "{words.strokes(notebook.strokes_left)} can't reach {height} m. Start over to finish the day."
+}
+
+// Everything that could be said of the flight itself, with the most useful first.
+fn on_flight(attempt: Attempt, day: Day) -> List<Text> {
   flown = attempt.flight
   all = [
     on_fence(attempt),
@@ -45,7 +71,7 @@ pub fn remarks(attempt: Attempt, day: Day) -> List<Text> {
   all.filter_map(remark => remark)
 }
 
-pub fn on_estimate(expected: F64, landed: F64) -> Text? {
+fn on_estimate(expected: F64, landed: F64) -> Text? {
   if (landed - expected).abs() <= wide_miss { return none }
   "It was expected to land {words.landing(expected)}, but some of the wind was a guess."
 }

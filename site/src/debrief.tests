@@ -1,9 +1,9 @@
 import ./rules/setup { Setup, Strokes, Tilt, Timer, Water }
 
-// The headline and then the remarks, for Monday's first flight.
+// The headline and then all that could be said of Monday's first flight.
 fn told(water: Water, strokes: Strokes, tilt: Tilt, timer: Timer) -> List<Text> {
   attempt = survey.Survey.after(:monday, [Setup { water, strokes, tilt, timer }]).attempts[0]
-  [headline(attempt)] + remarks(attempt, :monday)
+  [headline(attempt)] + on_flight(attempt, :monday)
 }
 
 test "a good flight says what it brought back" {
@@ -152,7 +152,7 @@ fn statements(flown: Flight) -> [(Str, Bool); 9] {
 // Checks what the report says of a launch, follows each piece of its advice, and returns those.
 fn follow(launch: Setup, day: Day) -> List<Advice> {
   attempt = survey.Survey.after(day, [launch]).attempts[0]
-  said = remarks(attempt, day)
+  said = on_flight(attempt, day)
   report = ([headline(attempt)] + said).join(" ")
   untrue =
     statements(attempt.flight).filter(((phrase, holds)) => report.contains(phrase) and not holds)

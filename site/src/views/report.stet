@@ -2,16 +2,12 @@
 import ../club
 import ../debrief
 import ../paint/pose { Pose }
-import ../rules/coach
-import ../rules/estimate
 import ../rules/flight { Flight }
 import ../rules/logger
 import ../rules/playback
 import ../rules/survey { Attempt }
 import ../stories
 import ../words
-
-const most_remarks = 3
 
 pub view Report() {
   live logged = logged_so_far()
@@ -43,21 +39,12 @@ view Briefing() {
 }
 
 view Debrief(attempt: Frozen<Attempt>) {
-  live remarks = debrief.remarks(attempt.value, club.day)
-  live too_high = coach.out_of_reach(club.survey.value)
-  live expected = estimate.at_launch(club.survey.value, club.shown_index)
-  live miss = debrief.on_estimate(@expected.x, attempt.flight.landing().body.position.x)
+  live remarks = debrief.remarks(club.survey.value, club.shown_index)
 
   <small class="muted">"Flight {club.shown_index + 1}"</small>
   <h2 class.success={not attempt.kept.is_empty()}>{debrief.headline(attempt.value)}</h2>
   <ul>
-    if @too_high is some(height) {
-      <li class="danger">
-        "{words.strokes(club.strokes_left)} can't reach {height} m. Start over to finish the day."
-      </li>
-    }
-    for remark in @remarks[..min(@remarks.size, most_remarks)] { <li>{remark}</li> }
-    if @miss is some(remark) { <li>{remark}</li> }
+    for remark in @remarks { <li class.danger={remark.is_warning}>{remark.text}</li> }
   </ul>
 }
 
