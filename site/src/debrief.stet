@@ -48,7 +48,7 @@ pub fn remarks(notebook: Survey, index: Int) -> List<Remark> {
   for text in all[..min(all.size, most_on_flight)] { said.push(Remark { text }) }
 
   expected = estimate.at_launch(notebook, index).x
-  landed = attempt.flight.landing().body.position.x
+  landed = attempt.flight.landing_x()
   if on_estimate(expected, landed) is some(text) { said.push(Remark { text }) }
   said
 }
@@ -87,7 +87,7 @@ fn is_valve_open(flown: Flight) -> Bool { flown.at(0).bottle.pressure == bottle.
 fn on_fence(attempt: Attempt) -> Text? {
   flown = attempt.flight
   if survey.lands_inside(flown) { return none }
-  x = flown.landing().body.position.x
+  x = flown.landing_x()
   beyond = (x.abs() - survey.fence).ceil().to_fixed(0)
   cost = if attempt.fetching == 0 {
     ""

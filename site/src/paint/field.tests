@@ -29,7 +29,7 @@ test "readings and the landing are marked where they happened" with test_tabs {
     expect has_mark(tab, passing.body.position.x, height, 0xfff3c4)
   }
 
-  expect has_mark(tab, flown.landing().body.position.x, 0, marker, below: 11)
+  expect has_mark(tab, flown.landing_x(), 0, marker, below: 11)
 }
 
 test "the fence is drawn where the rules put it" with test_tabs {
@@ -112,7 +112,7 @@ test "a flight that lands far away is all in the picture, with both fences and e
       and 0.0 <= box.y + y - inset.y <= inset.height
   ) == 0
 
-  landing = stand + flown.landing().body.position.x * across
+  landing = stand + flown.landing_x() * across
   expect is_painted(tab, ".field canvas", landing, ground + 11.0, 0xc0281b)
   expect attempt.taken.size == 2
   for reading in attempt.taken {
@@ -224,7 +224,7 @@ test "the ring leaves a landing's marker and label in view, and goes for a fligh
   tab = open_tab("/")
   fly(tab, 800, 20, 0, 32)
   wait(100ms)
-  landings = solution(:monday).map(it => flight.fly(it, :monday).landing().body.position.x)
+  landings = solution(:monday).map(it => flight.fly(it, :monday).landing_x())
   expect has_mark(tab, landings[0], 0, 0x14663a, below: 11)
   expect has_ring(tab, landings[0], estimate_blue)
 

@@ -48,7 +48,7 @@ fn draw_reading(pen: Pen, x: F64, y: F64, age_ms: Int) {
 }
 
 fn draw_landing(pen: Pen, camera: Camera, flown: Flight) {
-  x = camera.x(flown.landing().body.position.x)
+  x = camera.x(flown.landing_x())
   color = if survey.lands_inside(flown) { "#14663a" } else { "#c0281b" }
   y = camera.ground_y
   pen.shape([(x, y + 2.0), (x + 7.0, y + 16.0), (x - 7.0, y + 16.0)], color)
@@ -61,5 +61,5 @@ fn landing_words(flown: Flight) -> Str {
 
 // The middle of the landing's label, and half of its width.
 pub fn label_place(pen: Pen, camera: Camera, flown: Flight) -> (F64, F64) {
-  pen.tag_place(landing_words(flown), camera.x(flown.landing().body.position.x))
+  pen.tag_place(landing_words(flown), camera.x(flown.landing_x()))
 }

@@ -9,7 +9,7 @@ import ./winds { KnownWind }
 // height whose wind hasn't been read. Otherwise that's none, and the place is certain.
 pub data Estimate { x: F64, unread: Int? }
 
-pub fn Estimate.is_over_fence(self) -> Bool { @x.abs() > survey.fence }
+pub fn Estimate.is_over_fence(self) -> Bool { not survey.is_inside_fence(@x) }
 
 // A day that's complete has no next launch.
 pub fn for_next(notebook: Survey, setup: Setup) -> Estimate? {
@@ -48,7 +48,7 @@ pub fn for_next(notebook: Survey, setup: Setup) -> Estimate? {
     certain_is_exact(winds.known(notebook), setup, notebook.day)
   }
 
-  after(notebook.day, notebook.attempts, setup)
+  expected_landing(notebook.day, notebook.attempts, setup)
 }
 
 // The estimate as it stood when one of the day's flights was launched. It isn't saved, since the
@@ -56,7 +56,7 @@ pub fn for_next(notebook: Survey, setup: Setup) -> Estimate? {
 pub fn at_launch(notebook: Survey, index: Int) -> Estimate {
   require 0 <= index < notebook.attempts.size
 
-  after(notebook.day, notebook.attempts[..index], notebook.attempts[index].flight.setup)
+  expected_landing(notebook.day, notebook.attempts[..index], notebook.attempts[index].flight.setup)
 }
 
 // A launch is written down with the estimate that was on show, and changes no earlier flight's.
@@ -74,9 +74,10 @@ pub proof fn stays_as_it_stood(notebook: Survey, setup: Setup, index: Int) {
   }
 }
 
-fn after(day: Day, attempts: [Attempt], setup: Setup) -> Estimate {
+// Where a launch is expected to land once these flights have been made.
+fn expected_landing(day: Day, attempts: [Attempt], setup: Setup) -> Estimate {
   if attempts.first_where(attempt => attempt.flight.setup == setup) is some(same) {
-    return Estimate { x: same.flight.landing().body.position.x, unread: none }
+    return Estimate { x: same.flight.landing_x(), unread: none }
   }
 
   from_winds(winds.known_after(day, attempts), setup)
@@ -89,7 +90,7 @@ pub fn from_winds(known: [KnownWind], setup: Setup) -> Estimate {
   imagined = flight.fly_in(setup, winds.idea(known))
   unread = winds.lowest_unread(known)
   is_certain = imagined.samples.all(sample => sample.height() <= F64(unread - spacing))
-  Estimate { x: imagined.landing().body.position.x, unread: if is_certain { none } else { unread } }
+  Estimate { x: imagined.landing_x(), unread: if is_certain { none } else { unread } }
 }
 
 // Under the lowest unread height's line, the club's idea of the wind is the day's own.

@@ -192,6 +192,9 @@ pub fn Flight.landing(self) -> read Sample {
   @end()
 }
 
+// How many meters to the right of the stand it came down.
+pub fn Flight.landing_x(self) -> F64 { @landing().body.position.x }
+
 pub fn Flight.peak(self) -> Sample {
   claim any sample in @samples { identical(sample, result) }
   claim every sample in @samples { not (sample.height() > result.height()) }

@@ -61,9 +61,9 @@ test "the parachute settles to the speed at which its drag equals the weight" {
 
 test "the breeze carries the parachute, and a tilt into it brings the rocket back" {
   straight = Setup { water: 800, strokes: 20, tilt: 0, timer: 32 }
-  expect fly(straight, :tuesday).landing().body.position.x > 30.0
-  expect fly(straight, :wednesday).landing().body.position.x < -10.0
-  expect fly(Setup { ..straight, tilt: -15 }, :tuesday).landing().body.position.x.abs() < 15.0
+  expect fly(straight, :tuesday).landing_x() > 30.0
+  expect fly(straight, :wednesday).landing_x() < -10.0
+  expect fly(Setup { ..straight, tilt: -15 }, :tuesday).landing_x().abs() < 15.0
 }
 
 test "every flight lands within 40 seconds, and stays between 0 and 95 m" (
@@ -92,7 +92,7 @@ test "a moment of the flight is its latest sample so far" {
 
 test "a parachute that brings the rocket back to its stand holds it up all the way" {
   flight = fly(Setup { water: 800, strokes: 20, tilt: -6, timer: 32 }, :monday)
-  expect flight.landing().body.position.x.abs() < 0.5
+  expect flight.landing_x().abs() < 0.5
   expect flight.at(flight.landing().ms - 1).body.velocity.y.is_near(-4.7, 0.1)
 }
 
@@ -164,7 +164,7 @@ test "every fill is pushed by just the water that leaves it, on the rail and off
 test "a rocket that's drifting as it lands comes down beyond its last place in the air" {
   (tilt, meters, within) = each((28, 25.04, 0.005), (27, 24.8, 0.05))
   flight = fly(Setup { water: 150, strokes: 23, tilt, timer: 11 }, :friday)
-  expect flight.landing().body.position.x.is_near(meters, within)
+  expect flight.landing_x().is_near(meters, within)
 }
 
 // Takes the step after this sample again with the ground out of the way, and closes in on the place

@@ -30,6 +30,6 @@ test "launches find as much as they did when this was recorded" {
 // This launch rises through every layer of the air, so a change to any wind moves its landing.
 test "the highest launch lands where it did when this was recorded" {
   highest = Setup { water: 1000, strokes: 40, tilt: 5, timer: 42 }
-  landings = Day.all.map(day => flight.fly(highest, day).landing().body.position.x.to_fixed(3))
+  landings = Day.all.map(day => flight.fly(highest, day).landing_x().to_fixed(3))
   expect landings == ["47.501", "101.818", "-73.677", "23.056", "55.160"]
 }

@@ -10,6 +10,8 @@ pub const fence = 25.0
 // Going round by the gate for a rocket takes this many strokes' worth of time from the pump.
 pub const fetching_cost = 10
 
+pub fn is_inside_fence(x: F64) -> Bool { x.abs() <= fence }
+
 pub fn lands_inside(flown: Flight) -> Bool {
   claim result == (-25.0 <= flown.landing().body.position.x <= 25.0)
 
@@ -20,7 +22,7 @@ pub fn lands_inside(flown: Flight) -> Bool {
     }
   }
 
-  flown.landing().body.position.x.abs() <= fence
+  is_inside_fence(flown.landing_x())
 }
 
 // A flight, every reading that it took, those of them that went into the notebook, and the strokes
@@ -202,7 +204,12 @@ pub fn Survey.readings(self) -> List<Reading> {
 
   claim every reading in result { logger.is_true(reading, @day) }
 
-  @attempts.flat_map(attempt => attempt.kept).sorted_by(reading => reading.height)
+  kept_readings(@attempts)
+}
+
+// What these flights brought back, from the lowest reading up.
+pub fn kept_readings(attempts: [Attempt]) -> List<Reading> {
+  attempts.flat_map(attempt => attempt.kept).sorted_by(reading => reading.height)
 }
 
 pub fn Survey.missing_heights(self) -> List<Int> {

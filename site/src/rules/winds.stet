@@ -18,6 +18,7 @@ pub fn known(notebook: Survey) -> List<KnownWind> {
   known_after(notebook.day, notebook.attempts)
 }
 
+// The same, going by just these flights.
 pub fn known_after(day: Day, attempts: [Attempt]) -> List<KnownWind> {
   claim result.size > 0 and result[0].height == 0
   claim every attempt in attempts {
@@ -34,7 +35,7 @@ pub fn known_after(day: Day, attempts: [Attempt]) -> List<KnownWind> {
     }
   }
 
-  kept = attempts.flat_map(attempt => attempt.kept).sorted_by(reading => reading.height)
+  kept = survey.kept_readings(attempts)
   var winds: List<KnownWind> = [KnownWind { height: 0, speed: day.wind_at(0.0) }]
   winds.append(kept.map(reading => KnownWind { height: reading.height, speed: reading.wind }))
   winds

@@ -8,12 +8,13 @@ import ../rules/estimate
 import ../rules/survey { Survey }
 import ../words
 
-// The strokes are the total that the column sorts by, including the fetching.
+// The Strokes column shows the pump strokes and the fetching apart, and sorts by their total cost.
 data Row {
   number: Int,
   water: Int,
   strokes: Int,
   fetching: Int,
+  cost: Int,
   tilt: Int,
   timer: Int,
   peak: F64,
@@ -30,13 +31,14 @@ fn Row.of_attempt(notebook: Survey, index: Int) -> Row {
   Row {
     number: index + 1,
     water: flown.setup.water,
-    strokes: flown.setup.strokes + attempt.fetching,
+    strokes: flown.setup.strokes,
     fetching: attempt.fetching,
+    cost: flown.setup.strokes + attempt.fetching,
     tilt: flown.setup.tilt,
     timer: flown.setup.timer_ms(),
     peak: flown.peak().height(),
     expected: estimate.at_launch(notebook, index).x,
-    landing: flown.landing().body.position.x,
+    landing: flown.landing_x(),
     outcome: debrief.headline(attempt),
   }
 }
@@ -45,8 +47,8 @@ fn Row.text(self, field: Str) -> Text {
   match field {
     "number" => "{@number}"
     "water" => "{@water} mL"
-    "strokes" if @fetching > 0 => "{@strokes - @fetching} + {@fetching}"
-    "strokes" => "{@strokes}"
+    "cost" if @fetching > 0 => "{@strokes} + {@fetching}"
+    "cost" => "{@strokes}"
     "tilt" => words.tilt(@tilt)
     "timer" => words.seconds(@timer)
     "peak" => words.meters(@peak)
@@ -60,7 +62,7 @@ pub view Logbook() {
   live columns = [
     data_table.column("number", "Flight", width: 80),
     data_table.column("water", "Water", numeric: true),
-    data_table.column("strokes", "Strokes", numeric: true),
+    data_table.column("cost", "Strokes", numeric: true),
     data_table.column("tilt", "Tilt", numeric: true),
     data_table.column("timer", "Timer", numeric: true),
     data_table.column("peak", "Peak", numeric: true),
