@@ -12,8 +12,6 @@ pub data Entry { launches: List<Setup> = [], best: Int? = none, liable: Int = 0 
 
 pub Entry is Json
 
-fn Entry.exempt(self) -> Int { @launches.size - @liable }
-
 // Each entry is under its day's name. The next visit opens on the day of the latest launch.
 pub type Diary { entries: Map<Text, Entry> = Map(), pub readonly latest_day: Day = :monday }
   // No day's best stars ever fall.
@@ -36,7 +34,7 @@ pub fn Diary.survey(self, day: Day) -> Survey {
   }
 
   entry = @entry(day)
-  Survey.after(day, entry.launches, entry.exempt())
+  Survey.after(day, entry.launches, entry.liable)
 }
 
 spec fn agree_except_on(day: Day, a: Diary, b: Diary) -> Bool {
@@ -85,7 +83,7 @@ pub fn Diary.launch(edit self, day: Day, setup: Setup) -> Bool {
     entry.best = min(used, entry.best else used)
   }
 
-  proof survey.replays_in_order(day, was.launches, @entry(day).launches, setup, was.exempt())
+  proof survey.replays_in_order(day, was.launches, @entry(day).launches, setup, was.liable)
   true
 }
 

@@ -82,17 +82,20 @@ pub fn Survey.new(day: Day) -> Survey {
   Survey { day, strokes_left: day.allowance, attempts: [] }
 }
 
-// The survey that these launches lead to. Any that it would have refused are left out. The first
-// `exempt` launches were made before fetching had a cost.
-pub fn Survey.after(day: Day, launches: [Setup], exempt: Int = 0) -> Survey {
+// The survey that these launches lead to. Any that it would have refused are left out. Only the
+// last `liable` launches can be charged for fetching, and unless that's given, they all can.
+pub fn Survey.after(day: Day, launches: [Setup], liable: Int = Int.max_value()) -> Survey {
   claim result.day == day
   claim if launches.is_empty() { result.attempts.is_empty() }
-  claim if exempt >= launches.size {
+  claim if liable <= 0 {
     every attempt in result.attempts { attempt.fetching == 0 }
   }
 
   var survey = Survey(day)
-  for index, setup in launches { _ = survey.launch(setup, is_exempt: index < exempt) }
+  for index, setup in launches {
+    _ = survey.launch(setup, is_liable: launches.size - index <= liable)
+  }
+
   survey
 }
 
@@ -103,36 +106,36 @@ pub fn launched(take survey: Survey, setup: Setup) -> Survey {
 }
 
 // Flying the earlier launches and then one more is the same as flying them all from the start.
-pub proof fn replays_in_order(day: Day, earlier: [Setup], all: [Setup], setup: Setup, exempt: Int) {
-  require all == earlier + [setup] and exempt <= earlier.size
-  require Survey.after(day, earlier, exempt) returns _
-  require launched(Survey.after(day, earlier, exempt), setup) returns _
+pub proof fn replays_in_order(day: Day, earlier: [Setup], all: [Setup], setup: Setup, liable: Int) {
+  require all == earlier + [setup] and 0 <= liable <= earlier.size
+  require Survey.after(day, earlier, liable) returns _
+  require launched(Survey.after(day, earlier, liable), setup) returns _
   claim identical(
-    Survey.after(day, all, exempt),
-    launched(Survey.after(day, earlier, exempt), setup),
+    Survey.after(day, all, liable + 1),
+    launched(Survey.after(day, earlier, liable), setup),
   )
 
   prove every n in 0..earlier.size + 1 {
     identical(
-      Survey.after.given(day, all, exempt).after(n).survey,
-      Survey.after.given(day, earlier, exempt).after(n).survey,
+      Survey.after.given(day, all, liable + 1).after(n).survey,
+      Survey.after.given(day, earlier, liable).after(n).survey,
     )
   }
 }
 
 // Returns false if there aren't enough strokes left, or if there's nothing left to measure.
-pub fn Survey.launch(edit self, setup: Setup, is_exempt: Bool = false) -> Bool {
+pub fn Survey.launch(edit self, setup: Setup, is_liable: Bool = true) -> Bool {
   claim result == (setup.strokes <= old @strokes_left and not old @is_complete())
   claim if not result { identical(self, old self) }
 
   // A flight over the fence costs 10 strokes more than its pumping, or all that's left.
   claim if result and @attempts.last() is some(latest) {
-    cost = setup.strokes + if is_exempt or lands_inside(latest.flight) { 0 } else { 10 }
+    cost = setup.strokes + if is_liable and not lands_inside(latest.flight) { 10 } else { 0 }
     @strokes_left == max(old @strokes_left - cost, 0)
   }
 
   // Nobody gains a score by a fetching that they couldn't pay for in full.
-  claim if result and not is_exempt and @attempts.last() is some(latest) {
+  claim if result and is_liable and @attempts.last() is some(latest) {
     lands_inside(latest.flight)
       or latest.fetching == 10
       or @strokes_left == 0 and not @is_complete()
@@ -166,7 +169,7 @@ pub fn Survey.launch(edit self, setup: Setup, is_exempt: Bool = false) -> Bool {
   flown = flight.fly(setup, @day)
   taken = logger.readings(flown, @day)
   kept = taken.filter(reading => lands_inside(flown) and not @has_reading(reading.height))
-  due = if is_exempt or lands_inside(flown) { 0 } else { fetching_cost }
+  due = if is_liable and not lands_inside(flown) { fetching_cost } else { 0 }
 
   // The allowance never goes negative, and refusing the launch would give its landing away.
   fetching = min(due, @strokes_left - setup.strokes)
@@ -209,6 +212,18 @@ pub fn Survey.readings(self) -> List<Reading> {
 
 // What these flights brought back, from the lowest reading up.
 pub fn kept_readings(attempts: [Attempt]) -> List<Reading> {
+  claim every attempt in attempts {
+    every reading in attempt.kept {
+      any it in result { identical(it, reading) }
+    }
+  }
+
+  claim every reading in result {
+    any attempt in attempts {
+      any it in attempt.kept { identical(it, reading) }
+    }
+  }
+
   attempts.flat_map(attempt => attempt.kept).sorted_by(reading => reading.height)
 }
 
