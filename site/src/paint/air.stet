@@ -7,8 +7,8 @@ import ../rules/weather { Day, spacing }
 import ../rules/winds { KnownWind }
 import ../words
 import ./camera { Camera }
-import ./pen { Pen, ink }
-import ./plot { label_gray }
+import ./colors { ink, label_gray }
+import ./pen { Pen }
 
 // The temperatures leave this many pixels for the heights on one side, and the winds on the other.
 const left = 66.0

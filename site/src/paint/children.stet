@@ -1,10 +1,11 @@
 // The science club, who stand well back and throw up their arms when the rocket goes.
-import ./pen { Pen, ink, scatter }
+import ./colors { club_orange, club_purple, club_red, ink, logging_amber, water_blue }
+import ./pen { Pen, scatter }
 
 // Where each child stands, with their shirt, skin and hair.
 const members = [
-  (-6.5, "#f5a623", "#8d5a3b", "#2b1d16"),
-  (6.5, "#7a5ad6", "#f1c7a2", "#b5541f"),
+  (-6.5, club_orange, "#8d5a3b", "#2b1d16"),
+  (6.5, club_purple, "#f1c7a2", "#b5541f"),
   (9.5, "#18a39b", "#c98f62", "#1f1a1a"),
 ]
 
@@ -24,11 +25,11 @@ pub fn draw(pen: Pen, is_cheering: Bool, seconds: F64) {
 
 // Each piece is thrown up from the middle of the field, again and again.
 pub fn draw_confetti(pen: Pen, seconds: F64) {
-  colors = ["#e5432e", "#ffb000", "#1e90e8", "#7a5ad6", "#ffffff"]
+  papers = [club_red, logging_amber, water_blue, club_purple, "#ffffff"]
   for i in 0..60 {
     age = (seconds / 2.6 + scatter(i, 12)).floor_mod(1.0)
     x = (scatter(i, 13) - 0.5) * 44.0 * age
     y = 3.0 + (8.0 + 14.0 * scatter(i, 14)) * 4.0 * age * (1.0 - age)
-    pen.placed(x, y, () => pen.box(-0.4, -0.2, 0.8, 0.4, colors[i % 5]), turn: age * 12.0 + F64(i))
+    pen.placed(x, y, () => pen.box(-0.4, -0.2, 0.8, 0.4, papers[i % 5]), turn: age * 12.0 + F64(i))
   }
 }

@@ -3,7 +3,8 @@
 import math { pi }
 import ../rules/bottle
 import ../rules/weather { Day }
-import ./pen { Pen, ink, scatter }
+import ./colors { club_orange, club_red, ink }
+import ./pen { Pen, scatter }
 import ./pose { Pose }
 import ./rocket
 import ./sky
@@ -48,7 +49,7 @@ fn draw_launch_site(pen: Pen, pose: Pose) {
     grip = 0.52 + 0.24 * pose.handle
     pen.line([(0.0, 0.4), (0.0, grip)], "#8994a3", 0.025)
     pen.line([(-0.12, grip), (0.12, grip)], ink, 0.045)
-    pen.box(-0.045, 0, 0.09, 0.47, "#f5a623", radius: 0.02)
+    pen.box(-0.045, 0, 0.09, 0.47, club_orange, radius: 0.02)
     pen.box(-0.14, 0, 0.28, 0.035, ink, radius: 0.015)
     pen.placed(
       0,
@@ -65,10 +66,10 @@ fn draw_gauge(pen: Pen, pressure: Int) {
   pen.disc(0, 0, 0.112, "#fff")
   for i in 0..=8 {
     turn = sweep * (F64(i) / 8.0 - 0.5)
-    (radius, color) = if i == 8 { (0.016, "#e5432e") } else { (0.008, ink) }
+    (radius, color) = if i == 8 { (0.016, club_red) } else { (0.008, ink) }
     pen.disc(0.088 * turn.sin(), 0.088 * turn.cos(), radius, color)
   }
 
   needle = sweep * (F64(pressure) / F64(bottle.valve_pressure) - 0.5)
-  pen.line([(0.0, 0.0), (0.085 * needle.sin(), 0.085 * needle.cos())], "#e5432e", 0.016)
+  pen.line([(0.0, 0.0), (0.085 * needle.sin(), 0.085 * needle.cos())], club_red, 0.016)
 }

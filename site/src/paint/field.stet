@@ -6,6 +6,7 @@ import ../rules/vector { Vector }
 import ../words
 import ./camera { Camera }
 import ./children
+import ./colors { club_red, good_green }
 import ./pen { Pen }
 import ./pose { Pose }
 import ./rocket
@@ -80,7 +81,7 @@ fn draw_wanted_heights(pen: Pen, camera: Camera, notebook: Survey) {
     across = [(0.0, y), (pen.width, y)]
     if notebook.has_reading(height) {
       pen.line(across, "#ffffff44", 1)
-      pen.tag("{height} m ✓", 0, y, "#14663a", "#fff")
+      pen.tag("{height} m ✓", 0, y, good_green, "#fff")
     } else {
       pen.line(across, "#ffffffcc", 1.5, dashes: [7.0, 8.0])
       pen.tag("{height} m", 0, y, "#fff")
@@ -114,7 +115,7 @@ fn drawn_nozzle(pose: Pose) -> Vector {
 fn draw_aim(pen: Pen, tilt: F64) {
   pen.placed(0, rocket.clearance * rocket_length, turn: tilt, draw: () => {
     for i in 0..5 {
-      pen.disc(0, 7.5 + 1.8 * F64(i), 0.4 - 0.05 * F64(i), "#e5432e")
+      pen.disc(0, 7.5 + 1.8 * F64(i), 0.4 - 0.05 * F64(i), club_red)
     }
   })
 }

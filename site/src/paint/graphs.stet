@@ -4,9 +4,9 @@ import ../rules/logger
 import ../rules/motion { gravity }
 import ../rules/playback
 import ../rules/survey { Attempt }
-import ./pen { Pen, ink }
-import ./plot { Axis, Plot, label_gray }
-import ./rocket { logging_amber, water_blue }
+import ./colors { club_red, ink, label_gray, logging_amber, reading_cream, water_blue }
+import ./pen { Pen }
+import ./plot { Axis, Plot }
 
 // The line is drawn up to one time, and a dot may mark another.
 pub data Graph { attempt: Frozen<Attempt>?, until_ms: Int, marked_ms: Int? }
@@ -67,7 +67,7 @@ pub fn paint_height(pen: Pen, graph: Graph) {
     if reading.ms > graph.until_ms { continue }
     (x, y) = (frame.x(F64(reading.ms) / 1000.0), frame.y(F64(reading.height)))
     pen.disc(x, y, 5, ink)
-    pen.disc(x, y, 3.2, "#fff3c4")
+    pen.disc(x, y, 3.2, reading_cream)
   }
 
   if graph.marked_ms is some(ms) {
@@ -91,8 +91,8 @@ fn draw_logging_band(pen: Pen, frame: Plot, flown: Flight) {
 
 fn draw_mark(pen: Pen, frame: Plot, seconds: F64, value: F64) {
   x = frame.x(seconds)
-  pen.line([(x, frame.y(0)), (x, frame.y(frame.amount.end()))], "#e5432e66", 1)
-  pen.disc(x, frame.y(value), 4, "#e5432e")
+  pen.line([(x, frame.y(0)), (x, frame.y(frame.amount.end()))], club_red + "66", 1)
+  pen.disc(x, frame.y(value), 4, club_red)
 }
 
 fn paint_empty(pen: Pen, time: Axis, amount: Axis) {

@@ -1,8 +1,8 @@
 // The few strokes that every picture is made of.
 import browser
 import math { tau }
+import ./colors { ink }
 
-pub const ink = "#1f3148"
 const font = "600 12px ui-rounded, system-ui, sans-serif"
 
 pub type Align = left | center | right

@@ -1,4 +1,5 @@
 // The frame of a graph against time: its axes, and where a value falls between them.
+import ./colors { label_gray }
 import ./pen { Pen }
 
 const left = 38.0
@@ -7,8 +8,7 @@ const top = 12.0
 const bottom = 24.0
 const label_gap = 6.0
 
-pub const label_gray = "#5d6b7e"
-pub const rule_gray = "#e3e7ed"
+const rule_gray = "#e3e7ed"
 
 // An axis runs from 0 to a whole number of round steps.
 pub data Axis { step: F64, steps: Int }

@@ -3,12 +3,9 @@ import browser
 import math { pi }
 import ../rules/bottle
 import ../rules/logger
-import ./pen { Pen, ink, scatter }
+import ./colors { club_orange, club_red, ink, logging_amber, off_white, water_blue }
+import ./pen { Pen, scatter }
 import ./pose { Pose }
-
-pub const water_blue = "#1e90e8"
-pub const logging_amber = "#ffb000"
-const red = "#e5432e"
 
 const radius = 0.125
 const shoulder = 0.24
@@ -23,11 +20,11 @@ pub fn draw(pen: Pen, pose: Pose) {
     if pose.canopy() > 0.0 { draw_parachute(pen, pose) }
     for side in [-1.0, 1.0] {
       fin = [(0.11, 0.42), (0.28, 0.14), (0.28, -0.04), (0.08, 0.16)]
-      pen.shape(fin.map(((x, y)) => (x * side, y)), red)
+      pen.shape(fin.map(((x, y)) => (x * side, y)), club_red)
     }
 
     draw_bottle(pen, pose)
-    pen.box(-0.05, -0.02, 0.1, 0.06, "#f5a623", radius: 0.015)
+    pen.box(-0.05, -0.02, 0.1, 0.06, club_orange, radius: 0.015)
     if pose.canopy() > 0.0 { draw_thermometer(pen, pose) } else { draw_nose(pen) }
   })
 }
@@ -74,7 +71,7 @@ fn draw_nose(pen: Pen) {
   pen.trace([(-radius - 0.008, top - 0.02)])
   pen.context.quadratic_curve_to(-radius, 0.97, 0, 1.08)
   pen.context.quadratic_curve_to(radius, 0.97, radius + 0.008, top - 0.02)
-  pen.fill(red)
+  pen.fill(club_red)
 }
 
 // Its lamp is lit while the logger runs.
@@ -88,8 +85,8 @@ fn draw_thermometer(pen: Pen, pose: Pose) {
 fn draw_parachute(pen: Pen, pose: Pose) {
   half = if pose.is_lying_down() { 0.14 } else { 0.1 + 0.55 * pose.canopy() }
   hem = top + 0.3 + 0.4 * pose.canopy()
-  for x in [-1.0, -0.4, 0.4, 1.0] { pen.line([(0.0, top), (x * half, hem)], "#1f3148aa", 0.012) }
-  for (width, color) in [(1.0, red), (0.66, "#fffdf6"), (0.26, red)] {
+  for x in [-1.0, -0.4, 0.4, 1.0] { pen.line([(0.0, top), (x * half, hem)], ink + "aa", 0.012) }
+  for (width, color) in [(1.0, club_red), (0.66, off_white), (0.26, club_red)] {
     pen.context.begin_path()
     pen.context.ellipse(0, hem, half * width, 0.46, 0, 0, pi)
     pen.fill(color)

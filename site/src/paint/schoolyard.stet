@@ -2,7 +2,8 @@
 import ../rules/survey { fence }
 import ../rules/weather { Day }
 import ./camera { Camera }
-import ./pen { Pen, ink, scatter }
+import ./colors { club_red, ink, off_white }
+import ./pen { Pen, scatter }
 import ./sky
 
 pub fn draw(pen: Pen, camera: Camera, day: Day, seconds: F64) {
@@ -100,11 +101,11 @@ fn draw_field(pen: Pen, reach: F64, grass: Str) {
 fn draw_fence(pen: Pen) {
   for y in [0.5, 1.2] { pen.line([(-fence, y), (fence, y)], "#f4efe2", 0.16) }
   for i in 0..=60 {
-    pen.box(fence * (F64(i) / 30.0 - 1.0) - 0.16, 0, 0.32, 1.7, "#fffdf6")
+    pen.box(fence * (F64(i) / 30.0 - 1.0) - 0.16, 0, 0.32, 1.7, off_white)
   }
 
   for x in [-fence, fence] {
-    pen.line([(x, -40.0), (x, 4.2)], "#fffdf6", 0.45)
-    pen.shape([(x, 4.3), (x - 2.0.copysign(x), 3.6), (x, 2.9)], "#e5432e")
+    pen.line([(x, -40.0), (x, 4.2)], off_white, 0.45)
+    pen.shape([(x, 4.3), (x - 2.0.copysign(x), 3.6), (x, 2.9)], club_red)
   }
 }

@@ -51,7 +51,7 @@ fn draw_clouds(pen: Pen, camera: Camera, day: Day, seconds: F64) {
   }
 }
 
-pub fn draw_cloud(pen: Pen, color: Str) {
+fn draw_cloud(pen: Pen, color: Str) {
   pen.context.begin_path()
   pen.context.round_rect(-9, 0, 18, 3.6, 1.8)
   for (x, radius) in [(-4.2, 2.8), (0.0, 4.0), (4.4, 2.5)] {

@@ -4,13 +4,14 @@ import browser
 import math { tau }
 import ../rules/estimate { Estimate }
 import ./camera { Camera }
+import ./colors { estimate_blue, estimate_warning }
 import ./pen { Pen }
 
 const label = "Next launch"
 
 // `taken` is the place of the real landing's label, if there is one.
 pub fn draw(pen: Pen, camera: Camera, expected: Estimate, taken: (F64, F64)?) {
-  color = if expected.is_over_fence() { "#b84300" } else { "#1d6fb8" }
+  color = if expected.is_over_fence() { estimate_warning } else { estimate_blue }
   (x, y) = (camera.x(expected.x), camera.ground_y + 7.0)
   if has_room_for_label(pen, x, taken) { pen.tag(label, x, camera.ground_y + 24.0, "#fff", color) }
 

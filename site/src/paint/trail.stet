@@ -3,8 +3,8 @@ import ../rules/flight { Flight, Sample }
 import ../rules/playback
 import ../rules/survey { Attempt }
 import ./camera { Camera }
-import ./pen { Pen, ink }
-import ./rocket { logging_amber, water_blue }
+import ./colors { bad_red, good_green, ink, logging_amber, reading_cream, water_blue }
+import ./pen { Pen }
 
 fn place(camera: Camera, sample: Sample) -> (F64, F64) {
   (camera.x(sample.body.position.x), camera.y(sample.height()))
@@ -44,12 +44,12 @@ fn draw_reading(pen: Pen, x: F64, y: F64, age_ms: Int) {
   }
 
   pen.disc(x, y, 7, ink)
-  pen.disc(x, y, 5, "#fff3c4")
+  pen.disc(x, y, 5, reading_cream)
 }
 
 fn draw_landing(pen: Pen, camera: Camera, flown: Flight) {
   x = camera.x(flown.landing_x())
-  color = if survey.lands_inside(flown) { "#14663a" } else { "#c0281b" }
+  color = if survey.lands_inside(flown) { good_green } else { bad_red }
   y = camera.ground_y
   pen.shape([(x, y + 2.0), (x + 7.0, y + 16.0), (x - 7.0, y + 16.0)], color)
   pen.tag(landing_words(flown), x, y + 24.0, color, "#fff")
