@@ -8,9 +8,6 @@
   --radius: 10px;
   --ink: #1f3148;
   --paper: #f6f1e4;
-
-  /* A flight scrolls the field into view, so it has to fit the window. */
-  --tallest-field: max(100svh - 16px, 300px);
 }
 
 body, .page { background: var(--paper); color: var(--ink) }
@@ -29,6 +26,11 @@ canvas { display: block; width: 100%; height: 100%; min-height: 0 }
   h1 { margin: 0 auto 0 0; font-size: 1.35rem; font-weight: 800 }
 }
 
+/* A small tablet's masthead stays on one line, although touch makes its text larger. */
+@media (pointer: coarse) and (1120px < width < 1280px) {
+  .masthead { column-gap: 8px }
+}
+
 .page > .alert { margin: 0 0 12px }
 
 .panel {
@@ -39,18 +41,9 @@ canvas { display: block; width: 100%; height: 100%; min-height: 0 }
   box-shadow: 0 1px 2px #1f314822, 0 4px 14px #1f314810;
 }
 
-.board {
-  display: grid;
-  grid-template:
-    "close-up field   field  air" minmax(0, 1fr)
-    "controls field   field  air" 230px
-    "controls debrief thrust height" 216px
-    / 300px minmax(0, 1.6fr) minmax(0, 1fr) minmax(280px, 1.15fr);
-  gap: 12px;
-  height: clamp(640px, 100dvh - 76px, 940px);
-}
-
 .controls { grid-area: controls; overflow-y: auto; outline: none }
+
+.report { grid-area: report }
 
 .field { grid-area: field; position: relative; max-height: var(--tallest-field); scroll-margin: 8px; outline: none }
 .skip { position: absolute; top: 10px; right: 10px; background: #fff }
@@ -83,56 +76,76 @@ canvas { display: block; width: 100%; height: 100%; min-height: 0 }
 .height { grid-area: height }
 .thrust canvas, .height canvas { cursor: crosshair; touch-action: pan-y }
 
-.logbook { margin-top: 12px; padding: 12px 16px }
-.logbook h2 { margin-bottom: 6px }
+/* The board has three layouts: a laptop's, a tablet's and a phone's. Its rows are worked out from
+   these sizes. */
+.board {
+  --board-gap: 12px;
+  --controls-width: 300px;
+  --controls-height: 458px;
 
-/* On a small laptop the report is narrow, so it needs more height to show the whole briefing. */
-@media (max-width: 1279px) {
-  .board { grid-template-rows: minmax(0, 1fr) 182px 264px }
+  /* This is the close-up's height on a tablet, and its least on a laptop. */
+  --close-up-height: 170px;
+  --column-height: calc(var(--close-up-height) + var(--board-gap) + var(--controls-height));
+
+  /* A flight scrolls the field into view, so it has to fit the window. */
+  --tallest-field: max(100svh - 16px, 300px);
+
+  display: grid;
+  gap: var(--board-gap);
 }
 
-/* By touch the text is larger, so the report needs more again. */
-@media (pointer: coarse) and (width > 1120px) {
-  .board { grid-template-rows: minmax(0, 1fr) 182px 264px }
-}
-
-/* The masthead stays on one line, and the board grows so that the field's heights aren't crowded. */
-@media (pointer: coarse) and (1120px < width < 1280px) {
-  .masthead { column-gap: 8px }
-  .board { grid-template-rows: minmax(0, 1fr) 134px 312px; min-height: 674px }
-}
-
-/* On a tablet, the controls sit beside the field and everything else goes below. */
-@media (max-width: 1120px) {
+/* On a laptop, the board fills the window under the masthead. The report is tall enough for the
+   whole briefing, and the middle row is what that leaves of the controls' height. */
+@media (width > 1120px) {
   .board {
+    --report-height: 216px;
+
+    /* In a field that's any shorter, Friday's heights would be crowded. */
+    --shortest-field: 350px;
+    --least-height: max(var(--column-height), var(--shortest-field) + var(--board-gap) + var(--report-height));
+
     grid-template:
-      "close-up field" 170px
-      "controls field" 458px
-      "air      debrief" minmax(150px, auto)
-      "air      thrust" 180px
-      "air      height" 200px
-      / 300px minmax(0, 1fr);
-    height: auto;
+      "close-up field  field  air" minmax(0, 1fr)
+      "controls field  field  air" calc(var(--controls-height) - var(--board-gap) - var(--report-height))
+      "controls report thrust height" var(--report-height)
+      / var(--controls-width) minmax(0, 1.6fr) minmax(0, 1fr) minmax(280px, 1.15fr);
+    height: clamp(var(--least-height), 100dvh - 76px, 940px);
+
+    /* The briefing takes more lines if the report is narrow, or if touch makes the text larger. */
+    @media (width <= 1279px) or (pointer: coarse) { --report-height: 264px }
+    @media (width < 1280px) and (pointer: coarse) { --report-height: 312px }
   }
 }
 
-/* In a short window, such as a phone's on its side, the report takes what the field gives up. */
-@media (max-width: 1120px) and (max-height: 640px) {
+/* On a tablet, the controls sit beside the field and everything else goes below. */
+@media (700px < width <= 1120px) {
   .board {
     grid-template:
-      "close-up field" 170px
-      "controls field" calc(var(--tallest-field) - 182px)
-      "controls debrief" calc(628px - var(--tallest-field))
-      "air      debrief" auto
+      "close-up field" var(--close-up-height)
+      "controls field" var(--controls-height)
+      "air      report" minmax(150px, auto)
       "air      thrust" 180px
       "air      height" 200px
-      / 300px minmax(0, 1fr);
+      / var(--controls-width) minmax(0, 1fr);
+
+    /* In a window that's no taller than that column, such as a phone's on its side, the field ends
+       partway down the controls. The report starts beside the rest of them. */
+    @media (height <= 640px) {
+      grid-template:
+        "close-up field" var(--close-up-height)
+        "controls field" calc(var(--tallest-field) - var(--close-up-height) - var(--board-gap))
+        "controls report" calc(var(--column-height) - var(--tallest-field) - var(--board-gap))
+        "air      report" auto
+        "air      thrust" 180px
+        "air      height" 200px
+        / var(--controls-width) minmax(0, 1fr);
+    }
   }
 }
 
 /* On a phone, the close-up is an inset, so that the field and the controls share one screen. It
    goes in a corner of the controls, since a flight's path can go anywhere in the field. */
-@media (max-width: 700px) {
+@media (width <= 700px) {
   .page { padding: 0 8px 24px }
   .masthead { gap: 0; padding: 4px 0 8px }
   .masthead h1 { font-size: 1.15rem }
@@ -141,22 +154,24 @@ canvas { display: block; width: 100%; height: 100%; min-height: 0 }
   .masthead [role="tab"] { flex-direction: column; gap: 0; padding: 4px; font-size: 13px }
 
   .board {
+    --board-gap: 8px;
+    --inset-size: 92px;
+    --inset-margin: 12px;
+
+    /* controls.css and discovery.css give this width to whatever is level with the inset. */
+    --beside-inset: calc(100% - var(--inset-size) - var(--inset-margin));
+
     grid-template:
       "field" clamp(300px, 46svh, 460px)
       "controls" auto
-      "debrief" minmax(150px, auto)
+      "report" minmax(150px, auto)
       "air" 400px
       "thrust" 190px
       "height" 210px
       / minmax(0, 1fr);
-    gap: 8px;
   }
 
-  .close-up { grid-area: controls; z-index: 1; place-self: end start; width: 92px; height: 92px; margin: 12px }
+  .close-up { grid-area: controls; z-index: 1; place-self: end start; width: var(--inset-size); height: var(--inset-size); margin: var(--inset-margin) }
   .close-up p { display: none }
-  .controls :is(.allowance, .launch, footer) { width: calc(100% - 104px); margin-left: auto }
-  .controls footer { min-height: 96px }
-  .controls :is(.launch, footer button) { white-space: normal; line-height: 1.15 }
   .skip { top: auto; bottom: 6px; right: 6px }
 }
-.logbook td:nth-last-child(2) { white-space: normal }

@@ -1,5 +1,10 @@
 form { container-type: inline-size; display: flex; height: 100%; flex-direction: column; gap: 8px; padding: 14px 16px 16px }
 
+/* The text is larger by touch, so the count and Start over need some of the padding. */
+@media (pointer: coarse) {
+  form { padding-inline: 12px }
+}
+
 .sliders { display: grid; grid-template-columns: minmax(0, 1fr); flex: 1; gap: 8px 16px; align-content: space-around }
 
 .slider {
@@ -13,6 +18,12 @@ form { container-type: inline-size; display: flex; height: 100%; flex-direction:
 /* It keeps room for its longest words, so that no slider moves while it's being dragged. The look
    would take it out of the layout while it's empty, as it is during a flight. */
 .estimate { position: static; min-height: 3lh; align-content: center; line-height: 1.3 }
+
+/* The longest estimate fits on one line here, whatever size the text is. */
+@container (width >= 23.5em) {
+  .estimate { min-height: 2lh }
+}
+
 .estimate p { margin: 0; font-weight: 600; color: var(--primary-text) }
 .estimate .outside { color: #b84300 }
 small { display: block; font-size: 13px; line-height: 1.3; color: var(--muted-foreground) }
@@ -39,30 +50,24 @@ small { display: block; font-size: 13px; line-height: 1.3; color: var(--muted-fo
 .launch.primary:not([aria-disabled="true"]) { background: #d9431f; border-color: #d9431f; box-shadow: 0 3px 0 #9e2d12 }
 .launch.primary:not([aria-disabled="true"]):hover { background: #c73a18 }
 
-@media (max-width: 700px) {
-  form { gap: 8px; padding: 10px 12px 14px }
+/* On a phone the sliders are in pairs, and the close-up is an inset beside the allowance and Launch. */
+@media (width <= 700px) {
+  form { padding: 10px 12px 14px }
   .sliders { grid-template-columns: repeat(2, minmax(0, 1fr)) }
   .slider span { flex-wrap: wrap; gap: 0 6px }
   .slider b { width: 100% }
 
-  /* The close-up leaves no room for Start over beside the count, so it goes beside the bar. */
+  .allowance, .launch { width: var(--beside-inset); margin-left: auto }
+  .launch { white-space: normal; line-height: 1.15 }
+
+  /* The inset leaves no room for Start over beside the count, so it goes beside the bar. */
   .allowance { grid-template-rows: auto 22px; align-items: center; gap: 0 }
   .allowance p { grid-column: 1 / -1 }
   .allowance .bar { grid-area: 2 / 1 }
   .allowance .link { margin-left: 10px }
 }
 
-/* The text is larger by touch, so the count and Start over need some of the padding. */
-@media (pointer: coarse) {
-  form { padding-inline: 12px }
-}
-
-/* On the narrowest phones that's still too little, beside the close-up. */
-@media (max-width: 340px) {
+/* On the narrowest phones, even the count by itself needs smaller text to fit beside the inset. */
+@media (width <= 340px) {
   .allowance p { font-size: 14px }
-}
-
-/* The longest estimate fits on one line here, whatever size the text is. */
-@container (width >= 23.5em) {
-  .estimate { min-height: 2lh }
 }

@@ -15,6 +15,12 @@
   .primary { min-height: 44px; font-size: 1.1rem; font-weight: 700 }
 }
 
+/* On a phone, the close-up is an inset beside the footer, which is tall enough to keep it off the text. */
+@media (width <= 700px) {
+  .discovery footer { width: var(--beside-inset); min-height: calc(var(--inset-size) + 4px); margin-left: auto }
+  .discovery footer button { white-space: normal; line-height: 1.15 }
+}
+
 .stars { color: #7d7a6e; line-height: 1; white-space: nowrap }
 .earned { color: #f0a000 }
 

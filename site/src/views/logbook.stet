@@ -68,7 +68,7 @@ pub view Logbook() {
     data_table.column("peak", "Peak", numeric: true),
     data_table.column("expected", "Expected", numeric: true),
     data_table.column("landing", "Landed", numeric: true),
-    data_table.column("outcome", "Result"),
+    data_table.column("outcome", "Result", cell_class: "outcome"),
     data_table.actions_column("Replay", width: 110),
   ]
   live attempts = club.notebook.attempts.size

@@ -1,4 +1,4 @@
-.report { grid-area: debrief; overflow-y: auto; padding: 12px 16px; line-height: 1.4 }
+.report { overflow-y: auto; padding: 12px 16px; line-height: 1.4 }
 
 .report h2 { font-size: 1.15rem }
 p, ul { margin: 8px 0 0 }
