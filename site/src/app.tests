@@ -1,7 +1,29 @@
 import test_tabs { BoundingBox, css, open_tab, wait }
-import ./helpers { Pointer, allowance, fly, is_painted, open_day, open_with, set_up }
+import ./helpers {
+  Pointer, allowance, estimated, fly, is_painted, open_day, open_with, set_up, stars,
+}
 
 with test_tabs
+
+test "the Monday in README.md runs as it's shown there" {
+  tab = open_tab("/")
+  set_up(tab, 800, 20, 0, 32)
+  expect estimated(tab) == ["Should land 6 m right", "The wind at 10 m hasn't been read."]
+  fly(tab, 800, 20, 0, 32)
+  expect allowance(tab) == "80 of 100 strokes left"
+  expect tab.texts(css(".report h2, .report li")) == [
+    "Brought back 30 and 40 m",
+    "The logger ran between 43.9 m and 26.8 m.",
+    "It was expected to land 6 m right, but some of the wind was a guess.",
+  ]
+
+  set_up(tab, 600, 13, 0, 25)
+  expect estimated(tab)[0] == "Should land 5 m right"
+  fly(tab, 600, 13, 0, 25)
+  expect tab.texts(css(".report h2")) == ["Brought back 10 and 20 m"] and stars(tab)[0] == 3
+  expect tab.is_visible("Monday took 33 strokes.")
+    and tab.is_visible("The air is heated from below")
+}
 
 test "each day has its own sky" {
   tab = open_tab("/")
