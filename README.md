@@ -62,7 +62,7 @@ The rules in **bold** are proved, within the gaps that the section on proofs giv
 
 ### The wind and the estimate
 
-- **The club knows the true wind at the ground and at each height whose reading was kept, and nowhere else.** The picture of the air shows just those winds. The streaks, the clouds and the trees move with the true wind, but give no figure.
+- **The club knows the true wind at the ground and at each height whose reading was kept, and nowhere else.** The windsock gives the ground's, and the picture of the air shows just the known winds. The streaks, the clouds and the trees move with the true wind, but give no figure.
 - The club guesses that the wind changes in a straight line between two known heights, and stays the same above the highest. The estimate is where the launch on the sliders would land in that wind.
 - **It gives nothing away, since it repeats a landing from the logbook, or else comes from the known winds and the sliders alone. There's one exactly while the day is incomplete.** It's free, even for a launch that needs more strokes than are left. It's hidden while any flight plays, but not while you look into a graph.
 - **A launch that "Will land" somewhere lands exactly there. A launch that's in the logbook always gets those words,** and so does one that never rises above the line below the lowest unread height. Any other gets "Should land", and **the height that it names is the lowest unread one.**
@@ -79,8 +79,8 @@ The rules in **bold** are proved, within the gaps that the section on proofs giv
 - The field's camera follows a rocket in the air. Once that lands, the picture takes in the whole path and both fences, and stays that way while you look into a graph. A flight that fits keeps the usual scale, and otherwise the camera slides and pulls back as far as it has to. Where that would crowd the heights' labels, it narrows the picture instead, so the path looks steeper than it was.
 - In any window from 320 pixels high, a flight brings the whole field and "Skip to the landing" into view. The field is never taller than the window, but the close-up and the controls may need scrolling.
 - In a short window, or once the camera has pulled back, the field's heights may not line up with the picture of the air.
-- The briefing needs no scrolling, since the report and the graphs take some of the field's height on a small laptop or a wide touch screen. A long report may still scroll on a laptop or a tablet.
-- The sliders, Launch and "Start over" stay still through a flight, unless it completes the day.
+- The briefing needs no scrolling. To make room for it, the report and the graphs take 48 pixels of the field's height in a window from 1121 to 1279 pixels wide. By touch they take 96 there, and 48 in a wider one. A long report may still scroll on a laptop or a tablet.
+- The sliders, Launch and "Start over" stay still through a flight, unless it completes the day. So the estimate keeps its room while it's hidden.
 - The close-up never covers the field, and its label is under its picture. On a phone it's beside Launch, with no label.
 - A graph that's too narrow for all of its times labels every second one, or fewer.
 - If you ask for reduced motion, the scenery keeps still, and a launch still plays.
@@ -113,12 +113,12 @@ The rules in **bold** are proved, within the gaps that the section on proofs giv
 - The proofs take for granted that a flight comes to an end, which is only tested.
 - The formula for where a step meets the ground is proved too, to within rounding, for a step that's within 1 km of the stand and starts at least a nanometer up. That a flight applies it to its last step is only tested.
 
-All of these are only tested.
+The rules that aren't in bold are only tested, and so is the physics behind them all.
 
-- The physics is compared with the adiabatic law, with Newton's law and with a separate, finer model. That covers how much pressure a stroke gives, how fast the water leaves, how the thrust moves the rocket and when the parachute opens. Recorded results notice a change to the physics or the weather.
+- Flights are compared with the adiabatic law, with Newton's law and with a separate, finer model. That covers how much pressure a stroke gives, how fast the water leaves, how the thrust moves the rocket and when the parachute opens. Recorded results notice a change to the physics or the weather.
 - Tests check that the weather's table is looked up correctly, that no height is listed twice, where two stars end, and that each day can be finished with three.
 - The estimate is compared with a plain model. That covers the guessed winds, the place that "Should land" gives, and when a low flight gets "Will land".
-- Tests check that the report's statements are true, that each kind of advice is given, and that following it does what it says.
+- Tests check that the report's statements are true, that each kind of advice is given, and that following it does what it says. The warning that a height is out of reach is compared with the best launches.
 - Tests save and reload, use two tabs, interrupt flights and kill a real Chromium. They open old weeks, which covers telling from the saved text which flights are free.
 - Tests read back the page's figures, sample its pictures, step through its graphs by keyboard, and measure its layout with a mouse and by touch, in one font. They read the stars and the allowance's bar without their colors, in light, dark and contrast themes.
 - Tests check which noises a flight makes, and when.
